@@ -1,0 +1,42 @@
+// A shared memory block: who uses it, where its fields are, and what has to be seen together.
+import ./span { Span, Width, max_bytes }
+
+pub type ParticipantId = index of Layout.participants
+pub type SlotId = index of Layout.slots
+
+pub data Participant { name: Text, read_width: Width, write_width: Width }
+
+// The place of a field or a counter. No two slots of a layout overlap.
+pub data Slot { name: Text, bytes: Span, writer: ParticipantId }
+
+// What a reader has to see whole: a group, or a field that's in no group.
+pub data Value {
+  name: Text,
+  fields: List<SlotId>,
+  readers: List<ParticipantId>,
+  counters: List<SlotId> = [],  // Each guards the fields of its own writer.
+}
+
+pub data Layout {
+  block_size: Int? = none,
+  participants: List<Participant> = [],
+  slots: List<Slot> = [],
+  values: List<Value> = [],
+}
+
+// How many bytes the slots may take.
+pub fn Layout.capacity(self) -> Int { @block_size else max_bytes }
+
+pub fn Layout.slots_by_offset(self) -> List<SlotId> {
+  var ids = List.filled_by(@slots.size, at => SlotId.at(@slots, at))
+  ids.sort_by_int(id => @slots[id].bytes.start)
+  ids
+}
+
+// Returns each participant that writes one of the value's fields, once.
+pub fn Layout.writers(self, value: Value) -> List<ParticipantId> {
+  var writers = value.fields.map(id => @slots[id].writer)
+  writers.sort()
+  writers.dedup()
+  writers
+}

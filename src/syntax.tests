@@ -1,0 +1,80 @@
+const start = "participant a width 4\nparticipant b read 2 write 1\nfield x at 0 size 2 writer a\n"
+
+// Returns the mistake in a file that has these lines after the first three.
+fn mistake_in(rest: Str) -> Text {
+  _ = parse(start + rest) catch e { return "{e.line}: {e.message}" }
+  "none"
+}
+
+test "reads each kind of statement, in any order" {
+  block = parse("""
+    counter n at 0x10 size 2 writer a guards pair z  # before what it names
+    group pair fields y x
+
+    field x at 0 size 2 writer a readers b
+    field y at 2 size 3 writer a readers a a
+    field z at 8 size 1 writer a
+    participant a width 4
+    participant b read 2 write 1
+    block 32
+    """)
+
+  expect block.block_size == 32
+  expect block.participants.map(p => (Int(p.read_width), Int(p.write_width))) == [(4, 4), (2, 1)]
+  expect block.slots.map(slot => "{slot.name} {slot.bytes}")
+    == ["x bytes 0-1", "y bytes 2-4", "z byte 8", "n bytes 16-17"]
+  expect block.values.map(value => value.name) == ["pair", "z"]
+  expect block.values[0].fields.map(id => Int(id)) == [1, 0]
+  for value in block.values {
+    expect value.readers.map(id => Int(id)) == [0, 1] and value.counters.map(id => Int(id)) == [3]
+  }
+}
+
+test "accepts a byte-order mark, CR LF and an empty file" {
+  expect parse("\u{feff}block 8\r\n\r\n").block_size == 8
+  expect parse("") == Layout {}
+}
+
+test "refuses a statement of the wrong form" {
+  expect mistake_in("feild y")
+    == "4: expected block, participant, field, group or counter, but found feild"
+  for line in ["block", "participant c", "field y at 2", "field y at 2 size 1 writer a b"] {
+    expect mistake_in(line).starts_with("4: expected {line.cut(' ').0} ")
+  }
+
+  expect mistake_in("group g fields") == "4: expected group NAME fields FIELD..."
+  expect mistake_in("counter n at 4 size 1 writer a").starts_with("4: expected counter NAME")
+  expect mistake_in("group \u{1b}g fields x") == "4: a name can't have control characters"
+}
+
+test "refuses a number that's out of range" {
+  expect mistake_in("participant c width 3") == "4: a width has to be a power of two, unlike 3"
+  expect mistake_in("field y at 2 size 0 writer a")
+    == "4: expected a number from 1 to 4294967296, but found 0"
+  expect mistake_in("field y at -1 size 1 writer a")
+    == "4: expected a number from 0 to 4294967296, but found -1"
+  expect mistake_in("block 99999999999999999999").starts_with("4: expected a number")
+  expect mistake_in("field y at 0xffffffff size 1 writer a") == "none"
+  expect mistake_in("field y at 0xffffffff size 2 writer a")
+    == "4: y ends past the block's 4294967296 bytes"
+}
+
+test "refuses statements that contradict each other" {
+  expect mistake_in("block 8\nblock 8") == "5: the block already has a size"
+  expect mistake_in("block 6") == "1: the block isn't a whole number of a's 4-byte units"
+  expect mistake_in("block 4\nfield y at 3 size 2 writer a") == "5: y ends past the block's 4 bytes"
+  expect mistake_in("participant a width 1") == "4: there's already a participant a"
+  expect mistake_in("group x fields x") == "4: x is also on line 3"
+  expect mistake_in("group g fields x x") == "4: x is listed twice"
+  expect mistake_in("field y at 1 size 1 writer b") == "4: y overlaps x"
+  expect mistake_in("counter n at 4 size 1 writer b guards x") == "4: b writes no part of x"
+  expect mistake_in("group g fields x\ncounter n at 4 size 1 writer a guards x")
+    == "5: x is in a group, so guard the group"
+}
+
+test "refuses a name that isn't declared" {
+  expect mistake_in("field y at 2 size 1 writer c") == "4: there's no participant c"
+  expect mistake_in("field y at 2 size 1 writer a readers c") == "4: there's no participant c"
+  expect mistake_in("group g fields y") == "4: there's no field y"
+  expect mistake_in("counter n at 4 size 1 writer a guards y") == "4: there's no group or field y"
+}
