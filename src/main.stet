@@ -2,18 +2,33 @@
 import cli
 import io
 import system
+import ./hazards
+import ./layout { Layout }
+import ./report
 import ./syntax
 
 // Finds values in a shared memory block that could be read half-updated, or lose an update.
 type Command =
-  | check(file: cli.FileOrDash)  // read a layout, and report any mistake in it
+  | check(file: cli.FileOrDash)  // show each hazard, with accesses that reproduce it
 
 Command is cli.Cli
 
+const unsafe_layout: u8 = 1
 const bad_input: u8 = 2
+const output_lost: u8 = 3
 
 fn complain(exit_code: u8, message: Str) -> u8 {
   io.report(exit_code, "torn: {system.unquoted_line(message)}")
+}
+
+fn check(block: Layout) -> u8 {
+  found = hazards.find(block)
+  io.with_stdout(add => {
+    for hazard in found { add(report.describe_hazard(block, hazard) + "\n") }
+    add(report.verdict(found))
+  })
+
+  if found.is_empty() { 0 } else { unsafe_layout }
 }
 
 fn main() -> u8 {
@@ -21,9 +36,9 @@ fn main() -> u8 {
   :check(file) = command
   bytes = io.reader_or_stdin(file.path()).read_all() catch e { return complain(bad_input, "{e}") }
   text = bytes.utf8() else return complain(bad_input, "{file.text()}: the file isn't UTF-8")
-  _ = syntax.parse(text) catch e {
+  block = syntax.parse(text) catch e {
     return complain(bad_input, "{file.text()}:{e.line}: {e.message}")
   }
 
-  0
+  check(block) catch e { complain(output_lost, "the output is incomplete: {e}") }
 }

@@ -1,0 +1,50 @@
+// Words the results for an engineer.
+import unicode
+import ./layout { Layout }
+import ./replay { Byte, Hazard, LostUpdate, Step }
+
+pub fn describe_hazard(block: Layout, hazard: Hazard) -> Text {
+  match hazard.harm {
+    :lost_update(lost) => describe_lost_update(block, lost, hazard.steps)
+  }
+}
+
+pub fn verdict(hazards: [Hazard]) -> Text {
+  if hazards.is_empty() { return "No hazards.\n" }
+  "{hazards.size.with_noun("hazard")}.\n"
+}
+
+fn describe_lost_update(block: Layout, lost: LostUpdate, steps: [Step]) -> Text {
+  rewriter = block.participants[lost.rewriter]
+  victim = block.slots[lost.undone.slot]
+  "Lost update: {rewriter.name} can undo {block.participants[victim.writer].name}'s update to "
+    + "{victim.name}.\n"
+    + "  It rewrites {rewriter.write_width} bytes at a time to change "
+    + "{block.slots[lost.beside].name}.\n"
+    + timeline(block, steps, [lost.undone])
+}
+
+// Lists the steps, with a column for what each does to the bytes that go wrong.
+fn timeline(block: Layout, steps: [Step], watched: [Byte]) -> Text {
+  heading: List<Text> = ["", "", ""]
+  var rows: List<List<Text>> = [heading + watched.map(byte => byte_name(block, byte))]
+  columns = watched.map(byte => replay.effects(block, steps, byte))
+  for at, step in steps {
+    count = step.bytes.size() / step.width(block)
+    run: Text = if count > 1 { " in {count} accesses" } else { "" }
+    var row: List<Text> = [
+      "{at + 1}.",
+      block.participants[step.who].name,
+      "{step.action.verb} {step.bytes}{run}",
+    ]
+
+    for column in columns { row.push(column[at].label) }
+    rows.push(row)
+  }
+
+  unicode.format_table(rows, [:right]).lines().map(line => "    {line.trim_end()}\n").join("")
+}
+
+fn byte_name(block: Layout, byte: Byte) -> Text {
+  "byte {byte.address} ({block.slots[byte.slot].name})"
+}
