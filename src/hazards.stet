@@ -1,15 +1,156 @@
 // Finds a layout's hazards, and builds an example of each.
-import ./layout { Layout, ParticipantId, SlotId }
-import ./replay { Byte, Hazard, LostUpdate, Step, reproduces }
+import ./layout { Layout, ParticipantId, SlotId, Value, ValueId }
+import ./replay { Action, Byte, Hazard, LostUpdate, Step, TornRead, reproduces }
 import ./span { Span, unit_at }
 
 pub fn find(block: Layout) -> List<Hazard> {
   // No hazard is reported unless its accesses have been replayed, and did the harm.
   claim every hazard in result { reproduces(block, hazard) }
 
-  found = lost_updates(block)
+  found = torn_reads(block) + lost_updates(block)
   if not found.all(hazard => reproduces(block, hazard)) { panic("an example doesn't reproduce") }
   found
+}
+
+// The first and the last byte of some fields.
+type Extent { first: Byte, last: Byte }
+
+// What takes more than one access: one writer's update of a value, or a read of it.
+type Split = in_write(Extent) | in_read(Extent)
+
+fn Extent.bytes(self) -> Span { Span { start: @first.address, end: @last.address + 1 } }
+
+fn Extent.joined(self, other: Extent) -> Extent {
+  Extent {
+    first: if other.first.address < @first.address { other.first } else { @first },
+    last: if other.last.address > @last.address { other.last } else { @last },
+  }
+}
+
+// Returns the extent of each writer's fields in a value. It leaves out the writers that have a
+// counter, since their fields can't change during a read that the reader keeps.
+fn unguarded_parts(block: Layout, value: Value) -> Map<ParticipantId, Extent> {
+  var parts = Map<ParticipantId, Extent>()
+  for id in value.fields {
+    slot = block.slots[id]
+    extent = Extent {
+      first: Byte { slot: id, address: slot.bytes.start },
+      last: Byte { slot: id, address: slot.bytes.end - 1 },
+    }
+
+    edit part = parts.get_or_insert(slot.writer, extent)
+    part = part.joined(extent)
+  }
+
+  for id in value.counters { _ = parts.swap_remove(block.slots[id].writer) }
+  parts
+}
+
+// A read is whole exactly if each other writer's part takes one write, and all take one read.
+fn find_split(block: Layout, parts: Map<ParticipantId, Extent>, reader: ParticipantId) -> Split? {
+  var whole: Extent? = none
+  for writer, part in parts {
+    if writer == reader { continue }
+    if not part.bytes().is_one_access(block.participants[writer].write_width) {
+      return :in_write(part)
+    }
+
+    whole = part.joined(whole else part)
+  }
+
+  extent = try whole
+  if extent.bytes().is_one_access(block.participants[reader].read_width) { return none }
+  :in_read(extent)
+}
+
+// Returns one hazard for each value and each reader that can get a mix of old and new bytes.
+fn torn_reads(block: Layout) -> List<Hazard> {
+  var found = List<Hazard>()
+  for id: ValueId, value in block.values {
+    parts = unguarded_parts(block, value)
+    for reader in value.readers {
+      match find_split(block, parts, reader) else continue {
+        :in_write(extent) => found.push(read_during_update(block, id, reader, extent))
+        :in_read(extent) => found.push(update_during_read(block, id, reader, extent))
+      }
+    }
+  }
+
+  found
+}
+
+// The writer stops after its first access, and the reader reads everything meanwhile.
+fn read_during_update(block: Layout, id: ValueId, reader: ParticipantId, part: Extent) -> Hazard {
+  value = block.values[id]
+  writer = block.slots[part.first.slot].writer
+  pause = unit_at(part.first.address, block.participants[writer].write_width).end
+  (before, after) = split_steps(update_steps(block, value, writer), pause)
+  counters = counter_steps(block, value, reader)
+  Hazard {
+    harm: :torn_read(TornRead { value: id, reader, stale: part.last, fresh: part.first }),
+    steps: before + counters + read_steps(block, value, reader) + counters + after,
+  }
+}
+
+// The reader stops once it has the first byte, and meanwhile the writers of the first and the last
+// byte make their updates, in that order.
+fn update_during_read(block: Layout, id: ValueId, reader: ParticipantId, whole: Extent) -> Hazard {
+  value = block.values[id]
+  pause = unit_at(whole.first.address, block.participants[reader].read_width).end
+  (before, after) = split_steps(read_steps(block, value, reader), pause)
+  first_writer = block.slots[whole.first.slot].writer
+  last_writer = block.slots[whole.last.slot].writer
+  var updates = update_steps(block, value, first_writer)
+  if last_writer != first_writer { updates += update_steps(block, value, last_writer) }
+  counters = counter_steps(block, value, reader)
+  Hazard {
+    harm: :torn_read(TornRead { value: id, reader, stale: whole.first, fresh: whole.last }),
+    steps: counters + before + updates + after + counters,
+  }
+}
+
+fn update_steps(block: Layout, value: Value, writer: ParticipantId) -> List<Step> {
+  steps_for(block, writer, :write, value.fields.filter(id => block.slots[id].writer == writer))
+}
+
+fn read_steps(block: Layout, value: Value, reader: ParticipantId) -> List<Step> {
+  steps_for(block, reader, :read, value.fields.filter(id => block.slots[id].writer != reader))
+}
+
+fn counter_steps(block: Layout, value: Value, reader: ParticipantId) -> List<Step> {
+  steps_for(block, reader, :read, value.counters.filter(id => block.slots[id].writer != reader))
+}
+
+// Accesses each unit of these slots once, in ascending order.
+fn steps_for(block: Layout, who: ParticipantId, action: Action, ids: [SlotId]) -> List<Step> {
+  var steps = List<Step>()
+  for id in ids.sorted_by(id => block.slots[id].bytes.start) {
+    step = access(block, who, action, block.slots[id].bytes)
+    if edit steps.last() is some(run) and step.bytes.start <= run.bytes.end {
+      run.bytes = run.bytes.joined(step.bytes)
+    } else {
+      steps.push(step)
+    }
+  }
+
+  steps
+}
+
+// Divides the steps into the accesses below an address, and the rest.
+fn split_steps(steps: [Step], address: Int) -> (List<Step>, List<Step>) {
+  var below = List<Step>(), rest = List<Step>()
+  for step in steps {
+    Span { start, end } = step.bytes
+    if start < address {
+      below.push(Step { ..step, bytes: Span { start, end: min(end, address) } })
+    }
+
+    if end > address {
+      rest.push(Step { ..step, bytes: Span { start: max(start, address), end } })
+    }
+  }
+
+  (below, rest)
 }
 
 // Returns one hazard for each slot and each other participant that rewrites a part of it.
@@ -50,17 +191,14 @@ fn lost_update(block: Layout, beside: SlotId, unit: Span, neighbor: SlotId) -> H
   Hazard {
     harm: :lost_update(LostUpdate { rewriter, beside, undone }),
     steps: [
-      read_step(block, rewriter, unit),
-      write_step(block, victim.writer, victim.bytes),
-      Step { who: rewriter, action: :write_back, bytes: unit },
+      access(block, rewriter, :read, unit),
+      access(block, victim.writer, :write, victim.bytes),
+      access(block, rewriter, :write_back, unit),
     ],
   }
 }
 
-fn read_step(block: Layout, who: ParticipantId, bytes: Span) -> Step {
-  Step { who, action: :read, bytes: bytes.units(block.participants[who].read_width) }
-}
-
-fn write_step(block: Layout, who: ParticipantId, bytes: Span) -> Step {
-  Step { who, action: :write, bytes: bytes.units(block.participants[who].write_width) }
+// Returns the accesses that a participant makes to reach these bytes.
+fn access(block: Layout, who: ParticipantId, action: Action, bytes: Span) -> Step {
+  Step { who, action, bytes: bytes.units(action.width(block.participants[who])) }
 }

@@ -24,3 +24,37 @@ test "reports each update that the model can lose, once, and no other" {
 
   expect total > 500  // The samples are crowded enough to test something.
 }
+
+fn reported_tears(block: Layout) -> List<(Text, Text)> {
+  var tears = List<(Text, Text)>()
+  for hazard in find(block) {
+    if hazard.harm is :torn_read(torn) {
+      tears.push((block.values[torn.value].name, block.participants[torn.reader].name))
+    }
+  }
+
+  tears.sorted()
+}
+
+test "reports each read that the model can tear, once, and no other" {
+  set_time_limit(120s)
+  var total = 0
+  for seed in 0..1000 {
+    block = syntax.parse(samples.sample(seed))
+    expected = model.torn_reads(block).keys().sorted()
+    expect (seed, reported_tears(block)) == (seed, expected)
+    total += expected.size
+  }
+
+  expect total > 500
+}
+
+test "the example for the largest field has only three steps" {
+  block = syntax.parse("""
+    participant a width 1
+    participant b width 8
+    field all at 0 size 0x100000000 writer a
+    """)
+
+  expect find(block).map(hazard => hazard.steps.size) == [3]
+}

@@ -3,6 +3,7 @@ import ./span { Span, Width, max_bytes }
 
 pub type ParticipantId = index of Layout.participants
 pub type SlotId = index of Layout.slots
+pub type ValueId = index of Layout.values
 
 pub data Participant { name: Text, read_width: Width, write_width: Width }
 
@@ -39,4 +40,8 @@ pub fn Layout.writers(self, value: Value) -> List<ParticipantId> {
   writers.sort()
   writers.dedup()
   writers
+}
+
+pub fn Layout.is_guarded(self, value: Value, writer: ParticipantId) -> Bool {
+  value.counters.any(id => @slots[id].writer == writer)
 }

@@ -43,3 +43,36 @@ test "check shows a lost update, and only by the participant that rewrites" with
       == CommandResult { stdout: "No hazards.\n" }
   })
 }
+
+test "check shows a read that a narrow reader tears, and one that a narrow writer does"
+    with scenarios {
+  input = """
+    participant governor width 4
+    participant gauge width 1
+    field speed at 0 size 4 writer governor
+    field head at 4 size 2 writer gauge
+    """
+
+  stdout = """
+    Torn read: gauge can get old and new bytes of speed together.
+      It ends up with the old byte 0 (speed) and the new byte 3 (speed).
+                                                     byte 0 (speed)  byte 3 (speed)
+        1.  gauge     reads byte 0                   gets old
+        2.  governor  writes bytes 0-3               now new         now new
+        3.  gauge     reads bytes 1-3 in 3 accesses                  gets new
+
+    Torn read: governor can get old and new bytes of head together.
+      It ends up with the old byte 5 (head) and the new byte 4 (head).
+                                       byte 4 (head)  byte 5 (head)
+        1.  gauge     writes byte 4    now new
+        2.  governor  reads bytes 4-7  gets new       gets old
+        3.  gauge     writes byte 5                   now new
+
+    2 hazards.
+
+    """
+
+  with_tool(() => {
+    expect run_command("check -", input: input) == CommandResult { exit_code: 1, stdout }
+  })
+}

@@ -1,7 +1,7 @@
 // Hazards, and the simulation that confirms one by replaying its accesses. Bytes don't affect each
 // other, so it follows only the one or two that go wrong, however large their fields are.
-import ./layout { Layout, ParticipantId, SlotId }
-import ./span { Span }
+import ./layout { Layout, Participant, ParticipantId, SlotId, ValueId }
+import ./span { Span, Width }
 
 pub table Action | verb: Str {
   read           | "reads"
@@ -16,7 +16,10 @@ pub data Step { who: ParticipantId, action: Action, bytes: Span }
 
 pub data Byte { slot: SlotId, address: Int }
 
-pub type Harm = | lost_update(LostUpdate)
+pub type Harm = torn_read(TornRead) | lost_update(LostUpdate)
+
+// `reader` gets one byte of a value from before an update, and another from after it.
+pub data TornRead { value: ValueId, reader: ParticipantId, stale: Byte, fresh: Byte }
 
 // `rewriter` puts back the old contents of another writer's byte, as it updates `beside`.
 pub data LostUpdate { rewriter: ParticipantId, beside: SlotId, undone: Byte }
@@ -58,10 +61,11 @@ pub fn effects(block: Layout, steps: [Step], byte: Byte) -> List<Effect> {
   found
 }
 
-pub fn Step.width(self, block: Layout) -> Int {
-  participant = block.participants[@who]
-  if @action == :read { participant.read_width } else { participant.write_width }
+pub fn Action.width(self, participant: Participant) -> Width {
+  if self == :read { participant.read_width } else { participant.write_width }
 }
+
+pub fn Step.width(self, block: Layout) -> Width { @action.width(block.participants[@who]) }
 
 // Whether the participants can make the hazard's accesses, and those do the harm that it names.
 pub fn reproduces(block: Layout, hazard: Hazard) -> Bool {
@@ -71,8 +75,40 @@ pub fn reproduces(block: Layout, hazard: Hazard) -> Bool {
   }
 
   match hazard.harm {
+    :torn_read(torn) => tears_read(block, hazard.steps, torn)
     :lost_update(lost) => loses_update(block, hazard.steps, lost)
   }
+}
+
+fn tears_read(block: Layout, steps: [Step], torn: TornRead) -> Bool {
+  value = block.values[torn.value]
+  for byte in [torn.stale, torn.fresh] {
+    slot = block.slots[byte.slot]
+    if not value.fields.has(byte.slot) or not slot.bytes.has(byte.address) { return false }
+
+    // A participant doesn't race with itself, and a counter would have it read again.
+    if slot.writer == torn.reader or block.is_guarded(value, slot.writer) { return false }
+  }
+
+  stale = effects(block, steps, torn.stale)
+  fresh = effects(block, steps, torn.fresh)
+  stale_written = stale.find(:updated) else return false
+  fresh_written = fresh.find(:updated) else return false
+
+  // Two writers' bytes only disagree if the block never held that pair.
+  is_one_update = block.slots[torn.stale.slot].writer == block.slots[torn.fresh.slot].writer
+  value.readers.has(torn.reader)
+    and last_seen(steps, stale, torn.reader) == :got_old
+    and last_seen(steps, fresh, torn.reader) == :got_new
+    and (is_one_update or stale_written < fresh_written)
+}
+
+fn last_seen(steps: [Step], changes: [Effect], reader: ParticipantId) -> Effect? {
+  for at, step in reverse steps {
+    if step.who == reader and changes[at] is :got_old | :got_new { return changes[at] }
+  }
+
+  none
 }
 
 fn loses_update(block: Layout, steps: [Step], lost: LostUpdate) -> Bool {

@@ -32,3 +32,38 @@ test "an update is only lost if it comes between a read and its write-back" {
 
   for steps in wrong { expect not reproduces(block, Hazard { harm, steps }) }
 }
+
+test "two writers' fields are only torn if the block never held what was read" {
+  text = """
+    participant a width 1
+    participant b width 1
+    participant reader width 1
+    field x at 0 size 1 writer a
+    field y at 1 size 1 writer b
+    group pair fields x y
+    """
+
+  block = syntax.parse(text)
+  (write_x, write_y) = (step(block, 0, :write, 0, 1), step(block, 1, :write, 1, 2))
+  (read_x, read_y) = (step(block, 2, :read, 0, 1), step(block, 2, :read, 1, 2))
+  harm = Harm.torn_read(TornRead {
+    value: ValueId.at(block.values, 0),
+    reader: read_x.who,
+    stale: Byte { slot: SlotId.at(block.slots, 0), address: 0 },
+    fresh: Byte { slot: SlotId.at(block.slots, 1), address: 1 },
+  })
+
+  hazard = Hazard { harm, steps: [read_x, write_x, write_y, read_y] }
+  expect reproduces(block, hazard)
+  expect not reproduces(syntax.parse(text + "\ncounter n at 2 size 1 writer a guards pair"), hazard)
+
+  wrong: List<List<Step>> = [
+    [read_x, write_y, write_x, read_y],
+    [read_x, read_y, write_x, write_y],
+    [write_x, write_y, read_x, read_y],
+    [read_x, write_x, write_y, read_y, read_x],
+    [read_x, write_y, read_y],
+  ]
+
+  for steps in wrong { expect not reproduces(block, Hazard { harm, steps }) }
+}

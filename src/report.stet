@@ -1,10 +1,11 @@
 // Words the results for an engineer.
 import unicode
 import ./layout { Layout }
-import ./replay { Byte, Hazard, LostUpdate, Step }
+import ./replay { Byte, Hazard, LostUpdate, Step, TornRead }
 
 pub fn describe_hazard(block: Layout, hazard: Hazard) -> Text {
   match hazard.harm {
+    :torn_read(torn) => describe_torn_read(block, torn, hazard.steps)
     :lost_update(lost) => describe_lost_update(block, lost, hazard.steps)
   }
 }
@@ -12,6 +13,14 @@ pub fn describe_hazard(block: Layout, hazard: Hazard) -> Text {
 pub fn verdict(hazards: [Hazard]) -> Text {
   if hazards.is_empty() { return "No hazards.\n" }
   "{hazards.size.with_noun("hazard")}.\n"
+}
+
+fn describe_torn_read(block: Layout, torn: TornRead, steps: [Step]) -> Text {
+  reader = block.participants[torn.reader].name
+  "Torn read: {reader} can get old and new bytes of {block.values[torn.value].name} together.\n"
+    + "  It ends up with the old {byte_name(block, torn.stale)} and the new "
+    + "{byte_name(block, torn.fresh)}.\n"
+    + timeline(block, steps, [torn.stale, torn.fresh].sorted_by(byte => byte.address))
 }
 
 fn describe_lost_update(block: Layout, lost: LostUpdate, steps: [Step]) -> Text {
