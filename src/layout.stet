@@ -36,6 +36,12 @@ pub fn Layout.slots_by_offset(self) -> List<SlotId> {
 
 // Returns each participant that writes one of the value's fields, once.
 pub fn Layout.writers(self, value: Value) -> List<ParticipantId> {
+  require value.fields.all(id => Int(id) < @slots.size)
+  claim every id in value.fields { result.has(@slots[id].writer) }
+  claim every writer in result {
+    any id in value.fields { @slots[id].writer == writer }
+  }
+
   var writers = value.fields.map(id => @slots[id].writer)
   writers.sort()
   writers.dedup()
@@ -44,4 +50,9 @@ pub fn Layout.writers(self, value: Value) -> List<ParticipantId> {
 
 pub fn Layout.is_guarded(self, value: Value, writer: ParticipantId) -> Bool {
   value.counters.any(id => @slots[id].writer == writer)
+}
+
+// Returns all the bytes that are stored when the slot is written.
+pub fn Layout.reach(self, slot: Slot) -> Span {
+  slot.bytes.units(@participants[slot.writer].write_width)
 }

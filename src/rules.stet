@@ -1,0 +1,163 @@
+// What every proposal has to satisfy. Each rule is stated plainly in a spec function, and has a
+// quick test that's proved to imply it. The planner then needs no proof of its own.
+import ./layout { Layout, ParticipantId, Slot, SlotId, Value }
+import ./span { Span }
+
+// No byte of `other` is in a unit that `own`'s writer rewrites in order to change `own`.
+pub spec fn is_out_of_reach(block: Layout, own: Slot, other: Slot) -> Bool {
+  width = block.participants[own.writer].write_width
+  every written in own.bytes.start..own.bytes.end {
+    every byte in other.bytes.start..other.bytes.end { byte / width != written / width }
+  }
+}
+
+pub spec fn writers_are_apart(block: Layout) -> Bool {
+  every a in block.slots {
+    every b in block.slots {
+      if a.writer != b.writer { is_out_of_reach(block, a, b) }
+    }
+  }
+}
+
+pub fn separates_writers(block: Layout) -> Bool {
+  claim if result { writers_are_apart(block) }
+
+  are_exclusive(block.slots.map(slot => Holding {
+    bytes: block.reach(slot),
+    owner: Int(slot.writer),
+  }))
+}
+
+pub spec fn slots_are_apart(block: Layout) -> Bool {
+  every i in 0..block.slots.size {
+    every j in 0..i { are_disjoint(block.slots[i].bytes, block.slots[j].bytes) }
+  }
+}
+
+pub fn separates_slots(block: Layout) -> Bool {
+  claim if result { slots_are_apart(block) }
+
+  are_exclusive(List.filled_by(block.slots.size, at => Holding {
+    bytes: block.slots[at].bytes,
+    owner: at,
+  }))
+}
+
+data Holding { bytes: Span, owner: Int }
+
+spec fn are_disjoint(a: Span, b: Span) -> Bool { a.end <= b.start or b.end <= a.start }
+
+// Whether no byte has two owners.
+fn are_exclusive(holdings: [Holding]) -> Bool {
+  claim if result {
+    every a in holdings {
+      every b in holdings {
+        if a.owner != b.owner { are_disjoint(a.bytes, b.bytes) }
+      }
+    }
+  }
+
+  sorted = holdings.sorted_by(holding => holding.bytes.start)
+  var owner = 0, run_start = 0, run_end = 0
+  for at, holding in sorted {
+    invariant every a in sorted[..at] {
+      a.bytes.end <= if a.owner == owner { run_end } else { run_start }
+    }
+
+    invariant run_start <= run_end and every b in sorted[at..] { run_start <= b.bytes.start }
+    invariant every a in sorted[..at] {
+      every b in sorted[..at] {
+        if a.owner != b.owner { are_disjoint(a.bytes, b.bytes) }
+      }
+    }
+
+    if holding.owner != owner {
+      if holding.bytes.start < run_end { return false }
+      owner = holding.owner
+      run_start = holding.bytes.start
+    }
+
+    run_end = max(run_end, holding.bytes.end)
+  }
+
+  true
+}
+
+// A writer has more of the value to write, or a reader more to read, than one access can hold.
+spec fn exceeds_one_access(block: Layout, value: Value) -> Bool {
+  exceeds_a_write(block, value) or exceeds_a_read(block, value)
+}
+
+spec fn exceeds_a_write(block: Layout, value: Value) -> Bool {
+  any id in value.fields {
+    writer = block.slots[id].writer
+    share_of(block, value, writer) > block.participants[writer].write_width
+  }
+}
+
+// A reader already knows the fields that it writes itself.
+spec fn exceeds_a_read(block: Layout, value: Value) -> Bool {
+  total = value.fields.sum(id => size_of(block.slots[id]))
+  any reader in value.readers {
+    total - share_of(block, value, reader) > block.participants[reader].read_width
+  }
+}
+
+spec fn share_of(block: Layout, value: Value, writer: ParticipantId) -> Int {
+  value.fields.filter(id => block.slots[id].writer == writer).sum(id => size_of(block.slots[id]))
+}
+
+spec fn size_of(slot: Slot) -> Int { slot.bytes.end - slot.bytes.start }
+
+pub fn is_too_wide(block: Layout, value: Value) -> Bool {
+  require has_valid_ids(block, value)
+  claim result == exceeds_one_access(block, value)
+
+  total = value.fields.sum(id => block.slots[id].bytes.size())
+  for writer in block.writers(value) {
+    if bytes_written(block, value, writer) > block.participants[writer].write_width { return true }
+  }
+
+  value.readers.any(
+    reader => total - bytes_written(block, value, reader) > block.participants[reader].read_width
+  )
+}
+
+fn bytes_written(block: Layout, value: Value, writer: ParticipantId) -> Int {
+  require has_valid_ids(block, value)
+  claim result == share_of(block, value, writer)
+
+  value.fields
+    .filter(id => block.slots[id].writer == writer)
+    .sum(id => block.slots[id].bytes.size())
+}
+
+pub spec fn wide_values_are_guarded(block: Layout) -> Bool {
+  every value in block.values {
+    if exceeds_one_access(block, value) {
+      every field in value.fields {
+        any counter in value.counters { block.slots[counter].writer == block.slots[field].writer }
+      }
+    }
+  }
+}
+
+pub fn guards_wide_values(block: Layout) -> Bool {
+  require block.values.all(value => has_valid_ids(block, value))
+  claim result == wide_values_are_guarded(block)
+
+  block.values.all(
+    value => not is_too_wide(block, value)
+      or value.fields.all(id => block.is_guarded(value, block.slots[id].writer))
+  )
+}
+
+fn has_valid_ids(block: Layout, value: Value) -> Bool {
+  value.fields.all(id => is_valid_slot(block, id))
+    and value.counters.all(id => is_valid_slot(block, id))
+    and value.readers.all(id => Int(id) < block.participants.size)
+}
+
+fn is_valid_slot(block: Layout, id: SlotId) -> Bool {
+  Int(id) < block.slots.size and Int(block.slots[id].writer) < block.participants.size
+}
