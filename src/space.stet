@@ -1,0 +1,63 @@
+// Hands out room in a block, so that no writer's unit holds another writer's bytes.
+import ./layout { ParticipantId }
+import ./span { Span, Width }
+
+pub data Writer { id: ParticipantId, width: Width }
+
+pub data Request { writer: Writer, size: Int, alignment: Int } where size >= 1, alignment >= 1
+
+pub data Tenant { writer: Writer, bytes: Span }
+
+// Tenants are linked in order of offset, after a first node that has none.
+type Node { tenant: Tenant?, next: Size? }
+
+pub type Space {
+  nodes: List<Node> = [Node { tenant: none, next: none }],
+  last: Size = 0,
+
+  // Gaps only shrink, so a search goes on from where the last one for the same request ended.
+  resume_at: Map<Request, Size> = Map(),
+}
+
+pub fn Space.new() -> Space { Space {} }
+
+// Takes bytes that are past all others, unless that would put two writers in one unit.
+pub fn Space.keep(edit self, tenant: Tenant) -> Bool {
+  if tenant.bytes.start < first_free(@nodes[@last].tenant, tenant.writer) { return false }
+  @link(@last, tenant)
+  true
+}
+
+// Takes the lowest bytes that suit the request, and returns their offset.
+pub fn Space.allocate(edit self, request: Request) -> Int {
+  var at = @resume_at.get(request) else 0
+  loop {
+    start = first_free(@nodes[at].tenant, request.writer).round_up(request.alignment)
+    tenant = Tenant { writer: request.writer, bytes: Span { start, end: start + request.size } }
+    if @nodes[at].next is some(next)
+        and @nodes[next].tenant is some(after)
+        and after.bytes.start < first_free(tenant, after.writer) {
+      at = next
+      continue
+    }
+
+    @link(at, tenant)
+    @resume_at[request] = at
+    return start
+  }
+}
+
+// Returns the lowest offset that a writer may use after a tenant. Widths are powers of two, so a
+// boundary of the wider unit is also one of the narrower.
+fn first_free(before: Tenant?, writer: Writer) -> Int {
+  tenant = before else return 0
+  if tenant.writer == writer { return tenant.bytes.end }
+  tenant.bytes.end.round_up(max(tenant.writer.width, writer.width))
+}
+
+fn Space.link(edit self, after: Size, tenant: Tenant) {
+  added = @nodes.size
+  @nodes.push(Node { tenant, next: @nodes[after].next })
+  @nodes[after].next = added
+  if after == @last { @last = added }
+}
