@@ -12,6 +12,11 @@ pub fn find(block: Layout) -> List<Hazard> {
   found
 }
 
+pub fn can_tear(block: Layout, value: Value) -> Bool {
+  parts = unguarded_parts(block, value)
+  value.readers.any(reader => find_split(block, parts, reader) is not none)
+}
+
 // The first and the last byte of some fields.
 type Extent { first: Byte, last: Byte }
 

@@ -56,3 +56,17 @@ pub fn Layout.is_guarded(self, value: Value, writer: ParticipantId) -> Bool {
 pub fn Layout.reach(self, slot: Slot) -> Span {
   slot.bytes.units(@participants[slot.writer].write_width)
 }
+
+pub fn Layout.widest_access(self) -> Int {
+  @participants.map(who => max(who.read_width, who.write_width)).max() else 1
+}
+
+// Returns the most bytes that this writer, and every other reader of the value, can access at once.
+pub fn Layout.narrowest_access(self, value: Value, writer: ParticipantId) -> Int {
+  var width: Int = @participants[writer].write_width
+  for reader in value.readers {
+    if reader != writer { width = min(width, @participants[reader].read_width) }
+  }
+
+  width
+}

@@ -1,0 +1,77 @@
+// Gathers the fields of each narrow value into a bundle, which a single access reaches wherever
+// it's placed at its alignment.
+import ./hazards
+import ./layout { Layout, ParticipantId, SlotId, Value }
+
+pub data Member { slot: SlotId, offset: Int }
+
+// Slots of one writer that either all stay where they are, or all move together.
+pub data Bundle {
+  writer: ParticipantId,
+  members: List<Member>,
+  size: Int,
+  alignment: Int,
+  must_move: Bool = false,
+}
+
+// Every slot is in exactly one of the bundles that this returns.
+pub fn gather(block: Layout) -> List<Bundle> {
+  widest = block.widest_access()
+  var bundles = List<Bundle>()
+  for id: SlotId, slot in block.slots {
+    size = slot.bytes.size()
+    bundles.push(Bundle {
+      writer: slot.writer,
+      members: [Member { slot: id, offset: 0 }],
+      size,
+      alignment: min(1 << size.trailing_zeros(), widest),
+    })
+  }
+
+  // Where values share a field, the one with the least room goes first, and is nested in the
+  // others.
+  var bundle_of = SideTable<SlotId, Size> { items: List.filled_by(bundles.size, at => at) }
+  for (room, at) in candidates(block).sorted() {
+    value = block.values[at]
+    parts = Set.of(value.fields.map(id => bundle_of[id])).keys()
+    var merged = merge(bundles, parts, room) else continue
+    if hazards.can_tear(block, value) { merged.must_move = true }
+    for member in merged.members { bundle_of[member.slot] = parts[0] }
+    for part in parts { bundles[part].members.clear() }
+    bundles[parts[0]] = merged
+  }
+
+  bundles.retain(bundle => not bundle.members.is_empty())
+  bundles
+}
+
+// Returns the narrowest access to each value that has one writer and no guard, and its position.
+fn candidates(block: Layout) -> List<(Int, Int)> {
+  var found = List<(Int, Int)>()
+  for at, value in block.values {
+    if value.counters.is_empty() and block.writers(value) is [writer] {
+      found.push((block.narrowest_access(value, writer), at))
+    }
+  }
+
+  found
+}
+
+// Lays some bundles end to end, or returns none if they take more than `room` bytes.
+fn merge(bundles: [Bundle], parts: [Size], room: Int) -> Bundle? {
+  var members = List<Member>(), size = 0
+  for at in parts.sorted_by(at => -bundles[at].alignment) {
+    part = bundles[at]
+    start = size.round_up(part.alignment)
+    size = start + part.size
+    if size > room { return none }
+    for member in part.members {
+      members.push(Member { ..member, offset: start + member.offset })
+    }
+  }
+
+  // At a multiple of this power of two, it can't cross the edge of any unit that could hold it.
+  alignment = 1 << (size - 1).bit_width()
+  must_move = parts.any(at => bundles[at].must_move)
+  Bundle { writer: bundles[parts[0]].writer, members, size, alignment, must_move }
+}
