@@ -70,3 +70,8 @@ pub fn Layout.narrowest_access(self, value: Value, writer: ParticipantId) -> Int
 
   width
 }
+
+// Returns the size of the smallest block that has every slot, and every unit that one is in.
+pub fn Layout.used_size(self) -> Int {
+  (@slots.map(slot => slot.bytes.end).max() else 0).round_up(@widest_access())
+}

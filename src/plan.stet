@@ -1,0 +1,133 @@
+// Proposes a layout without hazards. It leaves slots where they are if it can, moves the others to
+// the lowest free bytes, and adds counters to the values that moving can't mend.
+import ./bundles { Bundle }
+import ./hazards
+import ./layout { Layout, ParticipantId, Slot, SlotId, Value }
+import ./rules
+import ./space { Request, Space, Tenant, Writer }
+import ./span { Span }
+
+// The search isn't exhaustive, so a smaller layout may exist.
+pub data NoRoom { smallest_found: Int }
+
+// A counter of this size takes two billion updates to repeat, so a larger one would waste room.
+const largest_counter = 4
+
+// Existing slots keep their ids, and any new counters follow them.
+pub fn propose(block: Layout) -> Layout fails NoRoom {
+  claim if succeeds { rules.writers_are_apart(result) }
+  claim if succeeds { rules.wide_values_are_guarded(result) }
+  claim if succeeds { rules.slots_are_apart(result) }
+
+  proposal = arrange_to_fit(block)
+  if not rules.separates_writers(proposal) { panic("the proposal puts two writers in one unit") }
+  if not rules.guards_wide_values(proposal) { panic("the proposal leaves a wide value unguarded") }
+  if not rules.separates_slots(proposal) { panic("the proposal has slots that overlap") }
+  if not hazards.find(proposal).is_empty() { panic("the proposal has a hazard") }
+  proposal
+}
+
+fn arrange_to_fit(block: Layout) -> Layout {
+  gathered = bundles.gather(block)
+  mended = arrange(block, gathered)
+  if mended.used_size() <= block.capacity() { return mended }
+
+  // The slots that stayed may have left gaps too small to use, so start from an empty block.
+  repacked = arrange(block, gathered.map(bundle => Bundle { ..bundle, must_move: true }))
+  if repacked.used_size() <= block.capacity() { return repacked }
+  fail NoRoom { smallest_found: min(mended.used_size(), repacked.used_size()) }
+}
+
+fn arrange(block: Layout, gathered: [Bundle]) -> Layout {
+  (staying, moving) = choose_moves(block, gathered)
+  var proposal = copy block, room = Space()
+  for slot in staying.sorted_by(slot => slot.bytes.start) {
+    if not room.keep(tenant(block, slot)) { panic("the slots that stay share no unit") }
+  }
+
+  // Each writer's slots go together, so that they fill its units, and wider writers go first.
+  for bundle in moving.sorted_by(
+    bundle => (-writer(block, bundle.writer).width, bundle.writer, -bundle.alignment, -bundle.size)
+  ) {
+    Bundle { size, alignment, .. } = bundle
+    base = room.allocate(Request { writer: writer(block, bundle.writer), size, alignment })
+    for member in bundle.members {
+      start = base + member.offset
+      edit bytes = proposal.slots[member.slot].bytes
+      bytes = Span { start, end: start + bytes.size() }
+    }
+  }
+
+  add_counters(edit proposal, edit room)
+  proposal
+}
+
+// Returns the slots that stay, and the bundles that move. Of two writers in a unit, the first
+// stays.
+fn choose_moves(block: Layout, gathered: [Bundle]) -> (List<Slot>, List<Bundle>) {
+  var bundle_of = SideTable<SlotId, Size>.filled(block.slots, 0)
+  for at, bundle in gathered {
+    for member in bundle.members { bundle_of[member.slot] = at }
+  }
+
+  var moves = gathered.map(bundle => bundle.must_move), trial = Space()
+  for id in block.slots_by_offset() {
+    if not moves[bundle_of[id]] and not trial.keep(tenant(block, block.slots[id])) {
+      moves[bundle_of[id]] = true
+    }
+  }
+
+  var staying = List<Slot>(), moving = List<Bundle>()
+  for at, bundle in gathered {
+    if moves[at] {
+      moving.push(bundle)
+    } else {
+      for member in bundle.members { staying.push(block.slots[member.slot]) }
+    }
+  }
+
+  (staying, moving)
+}
+
+// Each writer of a value gets its own counter, since two couldn't increment one safely.
+fn add_counters(edit block: Layout, edit room: Space) {
+  var names = Set.of(block.slots.map(slot => slot.name) + block.values.map(value => value.name))
+  for at in 0..block.values.size {
+    value = block.values[at]
+    if not rules.is_too_wide(block, value) and not hazards.can_tear(block, value) { continue }
+    writers = block.writers(value)
+    for id in writers {
+      if block.is_guarded(value, id) { continue }
+      size = min(block.narrowest_access(value, id), largest_counter)
+      start = room.allocate(Request { writer: writer(block, id), size, alignment: size })
+      stem = if writers.size == 1 {
+        value.name
+      } else {
+        "{value.name}_{block.participants[id].name}"
+      }
+
+      name = new_name(edit names, "{stem}_seq")
+      block.slots.push(Slot { name, bytes: Span { start, end: start + size }, writer: id })
+      block.values[at].counters.push(SlotId.at(block.slots, block.slots.size - 1))
+    }
+  }
+}
+
+fn new_name(edit names: Set<Text>, wanted: Str) -> Text {
+  var name: Text = wanted, number = 1
+  while names.has(name) {
+    number += 1
+    name = "{wanted}{number}"
+  }
+
+  names.add(name)
+  name
+}
+
+fn writer(block: Layout, id: ParticipantId) -> Writer {
+  Writer { id, width: block.participants[id].write_width }
+}
+
+fn tenant(block: Layout, slot: Slot) -> Tenant {
+  Tenant { writer: writer(block, slot.writer), bytes: slot.bytes }
+}

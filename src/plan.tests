@@ -1,0 +1,112 @@
+import ./model
+import ./samples
+import ./syntax
+
+fn places(text: Str) -> List<Text> {
+  propose(syntax.parse(text)).slots.map(slot => "{slot.name} {slot.bytes}")
+}
+
+fn expect_sound(block: Layout, proposal: Layout) {
+  expect model.lost_updates(proposal).is_empty() and model.torn_reads(proposal).is_empty()
+  expect proposal.participants == block.participants and proposal.block_size == block.block_size
+  for at, slot in block.slots {
+    kept = proposal.slots[at]
+    expect (kept.name, kept.bytes.size(), kept.writer)
+      == (slot.name, slot.bytes.size(), slot.writer)
+  }
+
+  for at, value in block.values {
+    expect Value { ..proposal.values[at], counters: value.counters } == value
+    expect value.counters.all(id => proposal.values[at].counters.has(id))
+  }
+
+  expect proposal.slots.all(slot => slot.bytes.end <= block.capacity())
+  expect propose(proposal) == proposal
+}
+
+test "the model finds no hazard in a proposal, which keeps every field and needs no more change" {
+  set_time_limit(120s)
+  for seed in 0..1000 {
+    block = syntax.parse(samples.sample(seed))
+    expect_sound(block, propose(block))
+  }
+}
+
+test "a proposal fits a tight block, or names a size that's enough" {
+  set_time_limit(120s)
+  var fitted = 0, refused = 0
+  for seed in 1000..1500 {
+    var block = syntax.parse(samples.sample(seed))
+    block.block_size = block.used_size()
+    proposal = propose(block) catch e {
+      expect e.smallest_found > block.capacity()
+      block.block_size = e.smallest_found
+      expect_sound(block, propose(block))
+      refused += 1
+      continue
+    }
+
+    expect_sound(block, proposal)
+    fitted += 1
+  }
+
+  expect fitted > 50 and refused > 50
+}
+
+test "nothing moves in a layout that has no hazard" {
+  for seed in 0..2000 {
+    block = syntax.parse(samples.sample(seed))
+    if hazards.find(block).is_empty() {
+      expect propose(block).slots[..block.slots.size] == block.slots[..]
+    }
+  }
+}
+
+test "a narrow value with one writer gets no counter, unless it shares a field with another" {
+  for seed in 0..2000 {
+    block = syntax.parse(samples.sample(seed))
+    proposal = propose(block)
+    for at, value in block.values {
+      shares = block.values.count(other => other.fields.any(id => value.fields.has(id))) > 1
+      if shares or block.writers(value).size > 1 or rules.is_too_wide(block, value) { continue }
+      expect proposal.values[at].counters == value.counters
+    }
+  }
+}
+
+const two = "participant a width 4\nparticipant b read 4 write 1\n"
+
+test "a field that straddles two units moves, and so does a second writer's" {
+  expect places(two + "field x at 3 size 2 writer a") == ["x bytes 0-1"]
+  expect places(two + "field x at 0 size 1 writer a\nfield y at 1 size 1 writer b")
+    == ["x byte 0", "y byte 4"]
+}
+
+test "a wide value stays where it is, and gets a counter with a new name" {
+  expect places(two + "field x at 4 size 8 writer a\nfield x_seq at 12 size 1 writer a")
+    == ["x bytes 4-11", "x_seq byte 12", "x_seq2 bytes 0-3"]
+}
+
+test "a group with two writers gets a counter for each" {
+  lines = """
+    participant c width 2
+    field x at 0 size 4 writer a
+    field y at 4 size 1 writer b
+    group g fields x y
+    """
+
+  expect places(two + lines) == ["x bytes 0-3", "y byte 4", "g_a_seq bytes 8-9", "g_b_seq byte 5"]
+}
+
+test "everything moves if the gaps are too small" {
+  lines = """
+    field x at 0 size 1 writer a
+    field y at 4 size 1 writer a
+    field z at 5 size 1 writer b
+    """
+
+  expect places("block 8\n" + two + lines) == ["x byte 0", "y byte 1", "z byte 4"]
+  expect places(
+    "block 4\n" + two + lines.replace("at 4", "at 1").replace("at 5", "at 2")
+  ) fails NoRoom { smallest_found: 8 }
+}
