@@ -4,12 +4,15 @@ import io
 import system
 import ./hazards
 import ./layout { Layout }
+import ./plan
 import ./report
+import ./rewrite
 import ./syntax
 
 // Finds values in a shared memory block that could be read half-updated, or lose an update.
 type Command =
   | check(file: cli.FileOrDash)  // show each hazard, with accesses that reproduce it
+  | fix(file: cli.FileOrDash)    // print the layout with new offsets and counters
 
 Command is cli.Cli
 
@@ -25,20 +28,42 @@ fn check(block: Layout) -> u8 {
   found = hazards.find(block)
   io.with_stdout(add => {
     for hazard in found { add(report.describe_hazard(block, hazard) + "\n") }
-    add(report.verdict(found))
+    add(report.verdict(block, found))
   })
 
   if found.is_empty() { 0 } else { unsafe_layout }
 }
 
+// The new layout goes to standard output, and the list of changes to standard error.
+fn fix(text: Str, block: Layout) -> u8 {
+  proposal = plan.propose(block) catch e {
+    return complain(
+      unsafe_layout,
+      "the smallest safe layout found takes {e.smallest_found} bytes, but the block has {block.capacity()}",
+    )
+  }
+
+  io.with_stdout(add => add(rewrite.apply(text, block, proposal)))
+  io.print_error(report.describe_changes(block, proposal).trim_end())
+  0
+}
+
 fn main() -> u8 {
   command = cli.read<Command>("torn") catch e { return cli.report(e) }
-  :check(file) = command
+  file = match command {
+    :check(named) | :fix(named) => named
+  }
+
   bytes = io.reader_or_stdin(file.path()).read_all() catch e { return complain(bad_input, "{e}") }
   text = bytes.utf8() else return complain(bad_input, "{file.text()}: the file isn't UTF-8")
   block = syntax.parse(text) catch e {
     return complain(bad_input, "{file.text()}:{e.line}: {e.message}")
   }
 
-  check(block) catch e { complain(output_lost, "the output is incomplete: {e}") }
+  match command {
+    :check(_) => check(block)
+    :fix(_) => fix(text, block)
+  } catch e {
+    complain(output_lost, "the output is incomplete: {e}")
+  }
 }

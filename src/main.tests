@@ -33,7 +33,7 @@ test "check shows a lost update, and only by the participant that rewrites" with
         2.  relay     writes byte 1          now new
         3.  governor  writes back bytes 0-3  old again
 
-    1 hazard.
+    1 hazard. `torn fix` proposes a layout that has none.
 
     """
 
@@ -68,11 +68,48 @@ test "check shows a read that a narrow reader tears, and one that a narrow write
         2.  governor  reads bytes 4-7  gets new       gets old
         3.  gauge     writes byte 5                   now new
 
-    2 hazards.
+    2 hazards. `torn fix` proposes a layout that has none.
 
     """
 
   with_tool(() => {
     expect run_command("check -", input: input) == CommandResult { exit_code: 1, stdout }
+  })
+}
+
+const crowded = """
+  participant governor width 4
+  participant relay width 1
+  field speed at 0 size 2 writer governor
+  field tripped at 2 size 1 writer relay  # 1 after a trip
+
+  """
+
+test "fix prints a layout that passes check, and says what it changed" with scenarios {
+  stdout =
+    crowded.replace("at 2", "at 4") + "counter speed_seq at 2 size 1 writer governor guards speed\n"
+  stderr = """
+    Move tripped from byte 2 to byte 4.
+    Guard speed with speed_seq at byte 2, which repeats after 128 updates.
+    A writer adds 1 to its counter before an update, and 1 after it. A reader reads the counters, the
+    fields and the counters again, and starts over unless each counter was even and unchanged.
+    The new layout takes 8 bytes.
+
+    """
+
+  with_tool(() => {
+    expect run_command("fix -", input: crowded) == CommandResult { stdout, stderr }
+    expect run_command("fix -", input: stdout)
+      == CommandResult { stdout, stderr: "Nothing needs to change.\n" }
+    checked = run_command("check -", input: stdout)
+    expect checked.exit_code == 0 and checked.stdout.starts_with("No hazards, if the counters")
+  })
+}
+
+test "fix prints no layout if the block is too small" with scenarios {
+  stderr = "torn: the smallest safe layout found takes 8 bytes, but the block has 4\n"
+  with_tool(() => {
+    expect run_command("fix -", input: "block 4\n" + crowded)
+      == CommandResult { exit_code: 1, stderr }
   })
 }

@@ -10,9 +10,44 @@ pub fn describe_hazard(block: Layout, hazard: Hazard) -> Text {
   }
 }
 
-pub fn verdict(hazards: [Hazard]) -> Text {
-  if hazards.is_empty() { return "No hazards.\n" }
-  "{hazards.size.with_noun("hazard")}.\n"
+const protocol = """
+  A writer adds 1 to its counter before an update, and 1 after it. A reader reads the counters, the
+  fields and the counters again, and starts over unless each counter was even and unchanged.
+
+  """
+
+pub fn verdict(block: Layout, hazards: [Hazard]) -> Text {
+  if not hazards.is_empty() {
+    return "{hazards.size.with_noun("hazard")}. `torn fix` proposes a layout that has none.\n"
+  }
+
+  if block.values.all(value => value.counters.is_empty()) { return "No hazards.\n" }
+  "No hazards, if the counters are used as follows.\n{protocol}"
+}
+
+pub fn describe_changes(block: Layout, proposal: Layout) -> Text {
+  var text = ""
+  for at, slot in block.slots {
+    bytes = proposal.slots[at].bytes
+    if bytes != slot.bytes { text.add("Move {slot.name} from {slot.bytes} to {bytes}.\n") }
+  }
+
+  for value in proposal.values {
+    for id in value.counters {
+      if Int(id) < block.slots.size { continue }
+      counter = proposal.slots[id]
+
+      // Each update adds 2.
+      period = 1 << (8 * counter.bytes.size() - 1)
+      text.add(
+        "Guard {value.name} with {counter.name} at {counter.bytes}, which repeats after {period.with_commas()} updates.\n"
+      )
+    }
+  }
+
+  if text.is_empty() { return "Nothing needs to change.\n" }
+  if proposal.slots.size > block.slots.size { text.add(protocol) }
+  text + "The new layout takes {proposal.used_size().with_noun("byte")}.\n"
 }
 
 fn describe_torn_read(block: Layout, torn: TornRead, steps: [Step]) -> Text {

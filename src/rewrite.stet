@@ -1,0 +1,44 @@
+// Writes a proposal as an edit of the engineer's own file, so that its comments and order survive.
+import ./layout { Layout, Slot }
+
+const blank = ascii_set(" \t\r\u{c}")
+
+// `block` is what `text` describes.
+pub fn apply(text: Str, block: Layout, proposal: Layout) -> Text {
+  var moved = Map<Text, Int>()
+  for at, slot in block.slots {
+    start = proposal.slots[at].bytes.start
+    if start != slot.bytes.start { moved[slot.name] = start }
+  }
+
+  var output = ""
+  for line in text.split_inclusive('\n') { output.add(with_new_offset(line, moved)) }
+
+  newline = if text.contains("\r\n") { "\r\n" } else { "\n" }
+  for value in proposal.values {
+    for id in value.counters {
+      if Int(id) < block.slots.size { continue }
+      if not output.ends_with("\n") { output.add(newline) }
+      output.add(counter_line(proposal, proposal.slots[id], value.name) + newline)
+    }
+  }
+
+  output
+}
+
+fn with_new_offset(line: Str, moved: Map<Text, Int>) -> Text {
+  words = line.trim_prefix("\u{feff}").words().list()
+  ["field" | "counter", name, "at", offset, ..] = words else return line
+  start = moved.get(name) else return line
+  digits: Text = if offset.starts_with("0x") { "0x{start.hex(offset.size - 2)}" } else { "{start}" }
+
+  var at = line.size - line.trim_prefix("\u{feff}").size
+  for word in words[..3] { at = line.skip(at, blank) + word.size }
+  at = line.skip(at, blank)
+  "{line[..at]}{digits}{line[at + offset.size..]}"
+}
+
+fn counter_line(block: Layout, counter: Slot, guarded: Str) -> Text {
+  "counter {counter.name} at {counter.bytes.start} size {counter.bytes.size()} "
+    + "writer {block.participants[counter.writer].name} guards {guarded}"
+}

@@ -1,0 +1,25 @@
+import ./plan
+import ./samples
+import ./syntax
+
+fn fixed(text: Str) -> Text {
+  block = syntax.parse(text)
+  apply(text, block, plan.propose(block))
+}
+
+test "the new file reads back as the proposal" {
+  for seed in 0..2000 {
+    text = samples.sample(seed)
+    expect syntax.parse(fixed(text)) == plan.propose(syntax.parse(text))
+  }
+}
+
+test "only the offset changes, and it keeps its base" {
+  before = "\u{feff} field\tat  at 0x0003 size 2 writer a # at 3\n# field at at 3\nparticipant a width 4\nparticipant b width 4"
+  expect fixed(before) == before.replace("0x0003", "0x0000")
+}
+
+test "a counter goes on a line of its own, with the file's line ending" {
+  before = "participant a width 4\r\nfield x at 0 size 8 writer a # no newline"
+  expect fixed(before) == before + "\r\ncounter x_seq at 8 size 4 writer a guards x\r\n"
+}
