@@ -113,3 +113,20 @@ test "fix prints no layout if the block is too small" with scenarios {
       == CommandResult { exit_code: 1, stderr }
   })
 }
+
+// Replaces one word of a valid file with another of its words, or with an extreme number.
+test "a damaged file is refused or mended, and never causes a panic" {
+  valid =
+    crowded + "block 16\ngroup g fields speed tripped\ncounter n at 8 size 1 writer relay guards g"
+  words = valid.replace("\n", " \n ").split(' ').list()
+  extremes: List<Str> = ["", "0", "0x", "4294967295", "4294967296", "é"]
+  for at in 0..words.size {
+    for replacement in Set.of((words + extremes).map(word => "{word}")) {
+      text = (words[..at].join(" ") + " {replacement} " + words[at + 1..].join(" "))
+      block = syntax.parse(text) catch _ { continue }
+      for hazard in hazards.find(block) { _ = report.describe_hazard(block, hazard) }
+      proposal = plan.propose(block) catch _ { continue }
+      expect syntax.parse(rewrite.apply(text, block, proposal)) == proposal
+    }
+  }
+}

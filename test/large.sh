@@ -1,0 +1,41 @@
+#!/bin/sh
+# Checks and fixes layouts that are far larger than a real one, in the shapes that cost the most.
+set -eu
+
+# Expects hazards in the layout on standard input, and none after it's fixed.
+mend() {
+  cat > "$1"
+  code=0
+  "$PROGRAM" check "$1" > /dev/null || code=$?
+  [ "$code" = 1 ] || { echo "$1: expected exit code 1, but got $code"; exit 1; }
+  "$PROGRAM" fix "$1" > "$1.fixed" 2> /dev/null
+  "$PROGRAM" check "$1.fixed" > /dev/null
+}
+
+# Prints 100,000 packed fields, with $1 participants, $2 sizes and $3 fields in each group.
+packed() {
+  awk -v participants="$1" -v sizes="$2" -v members="$3" 'BEGIN {
+    for (p = 0; p < participants; p++) printf "participant p%d width %d\n", p, 2 ^ (p % 4)
+    for (f = 0; f < 100000; f++) {
+      size = 1 + f * 7 % sizes
+      printf "field f%d at %d size %d writer p%d readers p%d\n",
+        f, at, size, int(f / 3) % participants, int(f / 5) % participants
+      at += size
+    }
+    for (f = 0; f < 100000; f++) {
+      if (f % members == 0) printf "\ngroup g%d fields", f
+      printf " f%d", f
+    }
+    print ""
+  }'
+}
+
+packed 8 4 2 | mend pairs
+packed 8 4 100000 | mend one-group
+packed 64 101 1 | mend many-shapes
+
+mend largest-field <<'END'
+participant a width 1
+participant b width 8
+field almost_all at 0 size 0xfffffff8 writer a
+END
