@@ -33,7 +33,7 @@ test "check shows a lost update, and only by the participant that rewrites" with
         2.  relay     writes byte 1          now new
         3.  governor  writes back bytes 0-3  old again
 
-    1 hazard. `torn fix` proposes a layout that has none.
+    1 hazard. Run `torn fix` for a proposal.
 
     """
 
@@ -68,7 +68,7 @@ test "check shows a read that a narrow reader tears, and one that a narrow write
         2.  governor  reads bytes 4-7  gets new       gets old
         3.  gauge     writes byte 5                   now new
 
-    2 hazards. `torn fix` proposes a layout that has none.
+    2 hazards. Run `torn fix` for a proposal.
 
     """
 
@@ -91,8 +91,9 @@ test "fix prints a layout that passes check, and says what it changed" with scen
   stderr = """
     Move tripped from byte 2 to byte 4.
     Guard speed with speed_seq at byte 2, which repeats after 128 updates.
-    A writer adds 1 to its counter before an update, and 1 after it. A reader reads the counters, the
-    fields and the counters again, and starts over unless each counter was even and unchanged.
+    A writer adds 1 to its counter before an update, and 1 after it. A reader reads
+    the counters, the fields and the counters again, and starts over unless each
+    counter was even and unchanged. It has to finish before a counter can repeat.
     The new layout takes 8 bytes.
 
     """

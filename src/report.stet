@@ -11,14 +11,15 @@ pub fn describe_hazard(block: Layout, hazard: Hazard) -> Text {
 }
 
 const protocol = """
-  A writer adds 1 to its counter before an update, and 1 after it. A reader reads the counters, the
-  fields and the counters again, and starts over unless each counter was even and unchanged.
+  A writer adds 1 to its counter before an update, and 1 after it. A reader reads
+  the counters, the fields and the counters again, and starts over unless each
+  counter was even and unchanged. It has to finish before a counter can repeat.
 
   """
 
 pub fn verdict(block: Layout, hazards: [Hazard]) -> Text {
   if not hazards.is_empty() {
-    return "{hazards.size.with_noun("hazard")}. `torn fix` proposes a layout that has none.\n"
+    return "{hazards.size.with_noun("hazard")}. Run `torn fix` for a proposal.\n"
   }
 
   if block.values.all(value => value.counters.is_empty()) { return "No hazards.\n" }

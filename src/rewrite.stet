@@ -35,7 +35,11 @@ fn with_new_offset(line: Str, moved: Map<Text, Int>) -> Text {
   var at = line.size - line.trim_prefix("\u{feff}").size
   for word in words[..3] { at = line.skip(at, blank) + word.size }
   at = line.skip(at, blank)
-  "{line[..at]}{digits}{line[at + offset.size..]}"
+
+  // The next word stays in its column if there's room.
+  next = line.skip(at + offset.size, " ")
+  padded = if next == at + offset.size { digits } else { "{digits} ".pad_end(next - at) }
+  "{line[..at]}{padded}{line[next..]}"
 }
 
 fn counter_line(block: Layout, counter: Slot, guarded: Str) -> Text {

@@ -23,3 +23,11 @@ test "a counter goes on a line of its own, with the file's line ending" {
   before = "participant a width 4\r\nfield x at 0 size 8 writer a # no newline"
   expect fixed(before) == before + "\r\ncounter x_seq at 8 size 4 writer a guards x\r\n"
 }
+
+test "the word after the offset stays in its column" {
+  moved = Map<Text, Int>.of_pairs([("x", 12)])
+  expect with_new_offset("field x at 5   size", moved) == "field x at 12  size"
+  expect with_new_offset("field x at 100 size", moved) == "field x at 12  size"
+  expect with_new_offset("field x at 5 size", moved) == "field x at 12 size"
+  expect with_new_offset("field x at 5\tsize", moved) == "field x at 12\tsize"
+}
