@@ -18,6 +18,9 @@ pub fn propose(block: Layout) -> Layout fails NoRoom {
   claim if succeeds { rules.writers_are_apart(result) }
   claim if succeeds { rules.wide_values_are_guarded(result) }
   claim if succeeds { rules.slots_are_apart(result) }
+  claim if succeeds {
+    every slot in result.slots { slot.bytes.end <= block.capacity() }
+  }
 
   proposal = arrange_to_fit(block)
   if not rules.separates_writers(proposal) { panic("the proposal puts two writers in one unit") }
