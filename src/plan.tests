@@ -110,3 +110,15 @@ test "everything moves if the gaps are too small" {
     "block 4\n" + two + lines.replace("at 4", "at 1").replace("at 5", "at 2")
   ) fails NoRoom { smallest_found: 8 }
 }
+
+test "a wide group gets a guard even if its only readers each write half of it" {
+  text = """
+    participant a width 4
+    participant b width 4
+    field x at 0 size 4 writer a
+    field y at 4 size 4 writer b
+    group g fields x y
+    """
+
+  expect places(text) == ["x bytes 0-3", "y bytes 4-7", "g_a_seq bytes 8-11", "g_b_seq bytes 12-15"]
+}

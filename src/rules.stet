@@ -83,7 +83,8 @@ fn are_exclusive(holdings: [Holding]) -> Bool {
   true
 }
 
-// A writer has more of the value to write, or a reader more to read, than one access can hold.
+// A writer's part of the value is wider than its writes, or the whole is wider than a reader's
+// reads.
 spec fn exceeds_one_access(block: Layout, value: Value) -> Bool {
   exceeds_a_write(block, value) or exceeds_a_read(block, value)
 }
@@ -95,11 +96,11 @@ spec fn exceeds_a_write(block: Layout, value: Value) -> Bool {
   }
 }
 
-// A reader already knows the fields that it writes itself.
+// A participant that writes all of a value has no need to read it.
 spec fn exceeds_a_read(block: Layout, value: Value) -> Bool {
   total = value.fields.sum(id => size_of(block.slots[id]))
   any reader in value.readers {
-    total - share_of(block, value, reader) > block.participants[reader].read_width
+    share_of(block, value, reader) < total and total > block.participants[reader].read_width
   }
 }
 
@@ -119,7 +120,8 @@ pub fn is_too_wide(block: Layout, value: Value) -> Bool {
   }
 
   value.readers.any(
-    reader => total - bytes_written(block, value, reader) > block.participants[reader].read_width
+    reader => total > block.participants[reader].read_width
+      and bytes_written(block, value, reader) < total
   )
 }
 
