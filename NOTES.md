@@ -19,3 +19,25 @@ SPEC.md is a brief. These are the choices that its owner is most likely to want 
 5. A proposed layout has no hazard of its own.
 6. A proposal keeps all of my fields, with their sizes and writers, apart from each other and inside
    the block.
+
+## Other rules
+- A torn read is reported once for each value and reader, and a lost update once for each field or
+  counter and each participant that can undo it.
+- A participant never races with itself.
+- A read of a group with several writers is torn if it gets a combination that the block never held.
+- A counter that takes several accesses isn't a hazard, since its lowest byte is enough to guard. It
+  may then repeat as soon as that byte does.
+- An example leaves out accesses to the counters of other values.
+- A group or lone field is too wide if a writer's part has more bytes than that writer's writes, or
+  the whole has more than the reads of any reader but its only writer. It then gets a guard, even if
+  `check` finds no hazard, as when nobody else reads it.
+- `fix` moves a narrow value that has one writer, and guards it only if the fields that it shares
+  with other groups get in the way. A group with several writers that can be torn gets a counter for
+  each of them, and isn't moved together.
+- Of two writers in one unit, the one at the lower offset stays. What moves goes to the lowest free
+  bytes that suit it, at its natural alignment.
+- If that doesn't fit the block, `fix` packs everything anew. Neither search is exhaustive, so it may
+  refuse a block that some layout would fit.
+- A new counter is as wide as the narrowest access to its value, up to 4 bytes. `fix` never removes one.
+- Fields that overlap, and a block that isn't a whole number of every participant's units, are
+  mistakes in the file.
