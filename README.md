@@ -63,7 +63,8 @@ for hazards on every run too, with no proof about that search.
 **Only tested,** mostly on thousands of small generated layouts:
 - `check` reports exactly the hazards of a separate model that tries every order of accesses, with
   one update for each writer. That model finds none in the proposals.
-- A proposal keeps every field, size, writer and group, and moves nothing if there's no hazard.
+- A proposal keeps every field, size, writer and group. Given room, it moves nothing in a layout that
+  has no hazard.
 - Reading the file, wording the report, and writing the proposal back out.
 
 With 100,000 fields and 8 participants, either command takes under a second and about 100 MB. With 64
