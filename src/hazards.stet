@@ -123,7 +123,7 @@ fn read_steps(block: Layout, value: Value, reader: ParticipantId) -> List<Step> 
 }
 
 fn counter_steps(block: Layout, value: Value, reader: ParticipantId) -> List<Step> {
-  steps_for(block, reader, :read, value.counters.filter(id => block.slots[id].writer != reader))
+  steps_for(block, reader, :check, value.counters.filter(id => block.slots[id].writer != reader))
 }
 
 // Accesses each unit of these slots once, in ascending order.

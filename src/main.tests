@@ -77,6 +77,40 @@ test "check shows a read that a narrow reader tears, and one that a narrow write
   })
 }
 
+test "check shows a torn read whose first byte shares a unit with another writer's counter"
+    with scenarios {
+  input = """
+    participant relay width 1
+    participant governor width 1
+    participant pump width 1
+    participant gauge width 2
+    counter trips at 0 size 1 writer relay guards state
+    field speed at 1 size 1 writer governor readers gauge
+    field flow at 2 size 1 writer pump readers gauge
+    field tripped at 3 size 1 writer relay readers gauge
+    group state fields speed flow tripped
+    """
+
+  stdout = """
+    Torn read: gauge can get old and new bytes of state together.
+      It ends up with the old byte 1 (speed) and the new byte 2 (flow).
+                                                    byte 1 (speed)  byte 2 (flow)
+        1.  gauge     checks counters in bytes 0-1
+        2.  gauge     reads bytes 0-1               gets old
+        3.  governor  writes byte 1                 now new
+        4.  pump      writes byte 2                                 now new
+        5.  gauge     reads bytes 2-3                               gets new
+        6.  gauge     checks counters in bytes 0-1
+
+    1 hazard. Run `torn fix` for a proposal.
+
+    """
+
+  with_tool(() => {
+    expect run_command("check -", input: input) == CommandResult { exit_code: 1, stdout }
+  })
+}
+
 const crowded = """
   participant governor width 4
   participant relay width 1

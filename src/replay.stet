@@ -5,6 +5,8 @@ import ./span { Span, Width }
 
 pub table Action | verb: Str {
   read           | "reads"
+  // Reads counters, and keeps none of the other bytes that come with them.
+  check          | "checks counters in"
   // Updates the participant's own bytes, and leaves the others as they are at that moment.
   write          | "writes"
   // Updates its own bytes, and sets the others to what it last read.
@@ -41,7 +43,7 @@ pub fn effects(block: Layout, steps: [Step], byte: Byte) -> List<Effect> {
   var is_new = false, last_read = Map<ParticipantId, Bool>(), found = List<Effect>()
   for step in steps {
     was_new = is_new
-    if step.bytes.has(byte.address) {
+    if step.action != :check and step.bytes.has(byte.address) {
       if step.action == :read {
         last_read[step.who] = is_new
         found.push(if is_new { :got_new } else { :got_old })
@@ -62,7 +64,7 @@ pub fn effects(block: Layout, steps: [Step], byte: Byte) -> List<Effect> {
 }
 
 pub fn Action.width(self, participant: Participant) -> Width {
-  if self == :read { participant.read_width } else { participant.write_width }
+  if self is :read | :check { participant.read_width } else { participant.write_width }
 }
 
 pub fn Step.width(self, block: Layout) -> Width { @action.width(block.participants[@who]) }
