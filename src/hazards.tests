@@ -15,8 +15,8 @@ fn reported_losses(block: Layout) -> List<(Text, Text)> {
 
 test "reports each update that the model can lose, once, and no other" {
   var total = 0
-  for seed in 0..2000 {
-    block = syntax.parse(samples.sample(seed))
+  for seed in 0..10_000 {
+    block = samples.draw(seed).block
     expected = model.lost_updates(block).keys().sorted()
     expect (seed, reported_losses(block)) == (seed, expected)
     total += expected.size
@@ -39,14 +39,23 @@ fn reported_tears(block: Layout) -> List<(Text, Text)> {
 test "reports each read that the model can tear, once, and no other" {
   set_time_limit(120s)
   var total = 0
-  for seed in 0..1000 {
-    block = syntax.parse(samples.sample(seed))
+  for seed in 0..10_000 {
+    block = samples.draw(seed).block
     expected = model.torn_reads(block).keys().sorted()
     expect (seed, reported_tears(block)) == (seed, expected)
     total += expected.size
   }
 
   expect total > 500
+}
+
+test "a layout has the same hazards at any scale" {
+  for seed in 0..1000 {
+    block = samples.draw(seed).block
+    large = samples.scaled(block, 1 << (1 + seed % 22))
+    expect (seed, reported_tears(large)) == (seed, reported_tears(block))
+    expect (seed, reported_losses(large)) == (seed, reported_losses(block))
+  }
 }
 
 test "the example for the largest field has only three steps" {

@@ -119,7 +119,7 @@ fn can_tear(race: Race) -> Bool {
       state.whole_values.push_unique(copy state.memory[..race.data_size])
     }
 
-    if visited.has(state) { continue }
+    if is_doomed(race, state) or visited.has(state) { continue }
     visited.add(state)
     if state.reads_done == race.reads.size {
       if keeps_torn_value(race, state) { return true }
@@ -134,6 +134,19 @@ fn can_tear(race: Race) -> Bool {
       for at in access { next.memory[at] += 1 }
       next.writes_done[writer] += 1
       pending.push(next)
+    }
+  }
+
+  false
+}
+
+// Counts only rise, so once the reader has seen one that's odd or has since moved on, it's bound to
+// start over. Following such a read any further would only cost time.
+fn is_doomed(race: Race, state: State) -> Bool {
+  for at, count in state.seen.first_items(race.cells.size - race.data_size) {
+    is_read_again = state.seen.size > race.cells.size + at
+    if count % 2 == 1 or (count != state.memory[race.data_size + at] and not is_read_again) {
+      return true
     }
   }
 

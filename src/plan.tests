@@ -26,8 +26,8 @@ fn expect_sound(block: Layout, proposal: Layout) {
 
 test "the model finds no hazard in a proposal, which keeps every field and needs no more change" {
   set_time_limit(120s)
-  for seed in 0..1000 {
-    block = syntax.parse(samples.sample(seed))
+  for seed in 0..5000 {
+    block = samples.draw(seed).block
     expect_sound(block, propose(block))
   }
 }
@@ -36,7 +36,7 @@ test "a proposal fits a tight block, or names a size that's enough" {
   set_time_limit(120s)
   var fitted = 0, refused = 0
   for seed in 1000..1500 {
-    var block = syntax.parse(samples.sample(seed))
+    var block = samples.draw(seed).block
     block.block_size = block.used_size()
     proposal = propose(block) catch e {
       expect e.smallest_found > block.capacity()
@@ -55,7 +55,7 @@ test "a proposal fits a tight block, or names a size that's enough" {
 
 test "nothing moves in a layout that has no hazard" {
   for seed in 0..2000 {
-    block = syntax.parse(samples.sample(seed))
+    block = samples.draw(seed).block
     if hazards.find(block).is_empty() {
       expect propose(block).slots[..block.slots.size] == block.slots[..]
     }
@@ -64,7 +64,7 @@ test "nothing moves in a layout that has no hazard" {
 
 test "a narrow value with one writer gets no counter, unless it shares a field with another" {
   for seed in 0..2000 {
-    block = syntax.parse(samples.sample(seed))
+    block = samples.draw(seed).block
     proposal = propose(block)
     for at, value in block.values {
       shares = block.values.count(other => other.fields.any(id => value.fields.has(id))) > 1

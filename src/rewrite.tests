@@ -9,7 +9,7 @@ fn fixed(text: Str) -> Text {
 
 test "the new file reads back as the proposal" {
   for seed in 0..2000 {
-    text = samples.sample(seed)
+    text = samples.draw(seed).text
     expect syntax.parse(fixed(text)) == plan.propose(syntax.parse(text))
   }
 }

@@ -4,7 +4,7 @@ import ./syntax
 
 test "writers are separate exactly if the model can't lose an update" {
   for seed in 0..2000 {
-    block = syntax.parse(samples.sample(seed))
+    block = samples.draw(seed).block
     expect (seed, separates_writers(block)) == (seed, model.lost_updates(block).is_empty())
   }
 }

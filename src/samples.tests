@@ -1,49 +1,191 @@
-// Makes small, crowded layout files for the tests.
+// Makes small, crowded layouts for the tests. Each comes with a file that's written apart from the
+// program's code, so the parser can be judged by it too.
 import random
+import ./layout { Layout, Participant, ParticipantId, Slot, SlotId, Value }
+import ./span { Span }
 
-// Has three participants and up to six fields. Groups may overlap and have several writers, and
-// counters may be misaligned or guard only one writer's part.
-pub fn sample(seed: Int) -> Text {
-  var rng = random.new(seed), text = "", offset = 0
-  for p in 0..3 {
-    reads = 1 << rng.below(4)
-    writes = if rng.chance(0.6) { reads } else { 1 << rng.below(4) }
-    text.add("participant p{p} read {reads} write {writes}\n")
+// `text` describes `block`.
+pub data Sample { block: Layout, text: Text }
+
+type Draft {
+  rng: random.Rng,
+  is_wide: Bool,
+  block: Layout = Layout {},
+  readers: List<List<ParticipantId>?> = [],  // what each field lists, if anything
+  group_count: Size = 0,
+}
+
+// Has two to four participants, up to 32 bytes wide, and up to six fields. Groups may overlap and
+// have several writers. Counters lie among the fields, and may be misaligned, guard several values
+// or guard only one writer's part.
+pub fn draw(seed: Int) -> Sample {
+  var draft = Draft { rng: random.new(seed), is_wide: seed % 4 == 3 }
+  draft.add_participants()
+  draft.add_fields()
+  draft.add_values()
+  draft.add_counters()
+  draft.place_slots()
+  text = draft.write_file()
+  Sample { block: draft.block, text }
+}
+
+// Multiplies every width, offset and size, which changes no hazard.
+pub fn scaled(take block: Layout, factor: Int) -> Layout {
+  for edit who in block.participants {
+    who.read_width *= factor
+    who.write_width *= factor
   }
 
-  var writers = List<Int>(), writer = 0
-  for f in 0..rng.between(1, 6) {
-    if rng.chance(0.4) { writer = rng.below(3) }
-    offset = next_offset(edit rng, offset)
-    size = if rng.chance(0.6) { rng.between(1, 2) } else { rng.between(1, 5) }
-    readers: Text = if rng.chance(0.5) { " readers p{rng.below(3)}" } else { "" }
-    text.add("field f{f} at {offset} size {size} writer p{writer}{readers}\n")
-    writers.push(writer)
-    offset += size
+  for edit slot in block.slots {
+    slot.bytes = Span { start: slot.bytes.start * factor, end: slot.bytes.end * factor }
   }
 
-  var values = List<(Text, List<Int>)>()
-  for g in 0..rng.below(4) {
-    members = rng.sample(List.filled_by(writers.size, f => f), rng.between(1, 3))
-    text.add("group g{g} fields {members.map(f => "f{f}").join(" ")}\n")
-    values.push(("g{g}", members))
-  }
+  block
+}
 
-  for f in 0..writers.size {
-    if not values.any(((_, members)) => members.has(f)) { values.push(("f{f}", [f])) }
-  }
+fn Draft.width(edit self) -> Int {
+  1 << @rng.below(if @is_wide { 6 } else { 4 })
+}
 
-  for (name, members) in values {
-    for p in 0..3 {
-      if not members.any(f => writers[f] == p) or rng.chance(0.8) { continue }
-      offset = next_offset(edit rng, offset)
-      size = rng.between(1, 4)
-      text.add("counter {name}_p{p} at {offset} size {size} writer p{p} guards {name}\n")
-      offset += size
+fn Draft.everyone(self) -> List<ParticipantId> {
+  List.filled_by(@block.participants.size, at => ParticipantId(at))
+}
+
+fn Draft.add_participants(edit self) {
+  for p in 0..if @rng.chance(0.6) { 3 } else { @rng.between(2, 4) } {
+    read_width = @width()
+    write_width = if @rng.chance(0.6) { read_width } else { @width() }
+    @block.participants.push(Participant { name: "p{p}", read_width, write_width })
+  }
+}
+
+fn Draft.add_slot(edit self, take name: Text, size: Int, writer: ParticipantId) -> SlotId {
+  @block.slots.push(Slot { name, bytes: Span { start: 0, end: size }, writer })
+  SlotId(@block.slots.size - 1)
+}
+
+fn Draft.add_fields(edit self) {
+  everyone = @everyone()
+  var writer = everyone[0]
+  for f in 0..@rng.between(1, 6) {
+    if @rng.chance(0.5) { writer = everyone[@rng.below(everyone.size)] }
+    largest = if @rng.chance(0.6) { 2 } else if @is_wide { 18 } else { 5 }
+    _ = @add_slot("f{f}", @rng.between(1, largest), writer)
+    listed = @rng.sample(everyone, if @rng.chance(0.6) { 1 } else { @rng.between(2, 3) })
+    @readers.push(if @rng.chance(0.6) { listed } else { none })
+  }
+}
+
+fn Draft.add_values(edit self) {
+  fields = List.filled_by(@block.slots.size, at => SlotId(at))
+  @group_count = @rng.below(4)
+  for g in 0..@group_count { @add_value("g{g}", @rng.sample(fields, @rng.between(1, 4))) }
+  for id in fields {
+    if not @block.values.any(value => value.fields.has(id)) { @add_value("f{Int(id)}", [id]) }
+  }
+}
+
+fn Draft.add_value(edit self, take name: Text, take fields: List<SlotId>) {
+  readers = @everyone().filter(
+    who => fields.any(id => @readers[Int(id)] is none or (@readers[Int(id)] else []).has(who))
+  )
+
+  @block.values.push(Value { name, fields, readers })
+}
+
+fn Draft.add_counters(edit self) {
+  for writer in @everyone() {
+    written = List
+      .filled_by(@block.values.size, at => at)
+      .filter(at => @block.values[at].fields.any(id => @block.slots[id].writer == writer))
+    for _ in written {
+      if @rng.chance(0.75) { continue }
+      id = @add_slot("c{@block.slots.size}", @rng.between(1, 4), writer)
+      for at in @rng.sample(written, @rng.between(1, 3)) { @block.values[at].counters.push(id) }
     }
+  }
+}
+
+// Half of the layouts keep their slots in order, so that one writer's fields are often neighbors.
+fn Draft.place_slots(edit self) {
+  var order = List.filled_by(@block.slots.size, at => at), offset = 0
+  if @rng.chance(0.5) { @rng.shuffle(edit order) }
+  is_packed = @rng.chance(0.25)
+  for at in order {
+    start = if is_packed { offset } else { offset.round_up(@width()) }
+    offset = start + @block.slots[at].bytes.end
+    @block.slots[at].bytes = Span { start, end: offset }
+  }
+}
+
+// Mixes the kinds of statement, and keeps the order within each, since that gives the ids.
+fn Draft.write_file(edit self) -> Text {
+  block = copy @block
+  field_count = @readers.size
+  var kinds: List<List<Text>> = [
+    block.participants.map(who => participant_line(who)),
+    List.filled_by(field_count, at => @field_line(at)),
+    block.values[..@group_count].map(
+      group => "group {group.name} fields {group.fields.map(id => block.slots[id].name).join(" ")}"
+    ),
+    List.filled_by(block.slots.size - field_count, at => @counter_line(field_count + at)),
+  ]
+
+  newline = if @rng.chance(0.2) { "\r\n" } else { "\n" }
+  var text = ""
+  while kinds.any(lines => not lines.is_empty()) {
+    edit lines = kinds[@rng.below(kinds.size)]
+    if lines.is_empty() { continue }
+    gap = [" ", " ", " ", "  ", "\t"][@rng.below(5)]
+    comment = ["", "", "", "#", "  # field f0 at 1"][@rng.below(5)]
+    text.add("{lines.remove(0).replace(" ", gap)}{comment}{newline}")
   }
 
   text
 }
 
-fn next_offset(edit rng: random.Rng, offset: Int) -> Int { offset.round_up(1 << rng.below(4)) }
+fn participant_line(who: Participant) -> Text {
+  if who.read_width == who.write_width { return "participant {who.name} width {who.read_width}" }
+  "participant {who.name} read {who.read_width} write {who.write_width}"
+}
+
+fn Draft.field_line(edit self, at: Size) -> Text {
+  line = "field {@placement(at)}"
+  listed = @readers[at] else return line
+  "{line} readers {listed.map(who => @block.participants[who].name).join(" ")}"
+}
+
+fn Draft.counter_line(edit self, at: Size) -> Text {
+  guarded = @block.values.filter(value => value.counters.has(SlotId(at)))
+  "counter {@placement(at)} guards {guarded.map(value => value.name).join(" ")}"
+}
+
+fn Draft.placement(edit self, at: Size) -> Text {
+  Slot { name, bytes, writer } = @block.slots[at]
+  offset = if @rng.chance(0.2) { "0x{bytes.start.hex(2)}" } else { "{bytes.start}" }
+  "{name} at {offset} size {bytes.end - bytes.start} writer {@block.participants[writer].name}"
+}
+
+test "the samples have every shape that the other tests rely on" {
+  blocks = List.filled_by(1000, seed => draw(seed).block)
+  expect blocks.count(block => block.participants.any(who => who.write_width > 8)) > 50
+  expect blocks.count(block => block.values.any(value => value.readers.size == 2)) > 50
+  expect blocks.count(has_shared_counter) > 50
+  expect blocks.count(has_counter_below_unguarded_field) > 50
+}
+
+fn has_shared_counter(block: Layout) -> Bool {
+  counters = block.values.flat_map(value => value.counters)
+  Set.of(counters).size < counters.size
+}
+
+fn has_counter_below_unguarded_field(block: Layout) -> Bool {
+  block.values.any(
+    value => value.counters.any(
+      counter => value.fields.any(
+        id => not block.is_guarded(value, block.slots[id].writer)
+          and block.slots[counter].bytes.start < block.slots[id].bytes.start
+      )
+    )
+  )
+}

@@ -1,3 +1,5 @@
+import ./samples
+
 const start = "participant a width 4\nparticipant b read 2 write 1\nfield x at 0 size 2 writer a\n"
 
 // Returns the mistake in a file that has these lines after the first three.
@@ -27,6 +29,13 @@ test "reads each kind of statement, in any order" {
   expect block.values[0].fields.map(id => Int(id)) == [1, 0]
   for value in block.values {
     expect value.readers.map(id => Int(id)) == [0, 1] and value.counters.map(id => Int(id)) == [3]
+  }
+}
+
+test "reads each drawn file as the layout that it was written from" {
+  for seed in 0..2000 {
+    sample = samples.draw(seed)
+    expect (seed, parse(sample.text)) == (seed, sample.block)
   }
 }
 
