@@ -1,6 +1,7 @@
 // A slow model of the hardware, which tries every order of the participants' accesses, byte by
-// byte. It reads a Layout's data, and calls none of the program's code.
-import ./layout { Layout, ParticipantId, Slot, Value }
+// byte. It reads a Layout's data, and calls none of the program's code to judge one.
+import ./layout { Layout, ParticipantId, Slot, SlotId, Value }
+import ./syntax
 
 fn addresses(slot: Slot) -> List<Int> {
   List.filled_by(slot.bytes.end - slot.bytes.start, at => slot.bytes.start + at)
@@ -43,21 +44,31 @@ fn can_undo(own: [Int], width: Int, other: [Int]) -> Bool {
   false
 }
 
-// A byte of a value, or the lowest byte of a counter. It holds how often it has been written.
-type Cell { address: Int, writer: ParticipantId }
+// How many updates the writers may make among them. It's enough for each of a sample's other
+// participants to make one, or for one of them to make all.
+const most_updates = 3
 
-// Each access is a list of positions in `cells`, where the fields' bytes come before the counters.
+// A byte of a value, or the lowest byte of a counter. It holds how often it has been written.
+type Cell { address: Int, slot: SlotId }
+
+// The positions in `cells` that one access reaches.
+type Access = List<Int>
+
+// The fields' bytes come before the counters in `cells`.
 type Race {
   cells: List<Cell>,
   data_size: Int,
-  reads: List<List<Int>>,
-  updates: List<List<List<Int>>>,  // the accesses of each writer
+  reads: List<Access>,
+  updates: List<List<List<Access>>>,  // the updates that each writer can choose from
 }
+
+type Progress { update: Int, done: Int }
 
 type State {
   memory: List<Int>,
   reads_done: Int = 0,
-  writes_done: List<Int>,
+  under_way: List<Progress?>,  // for each writer
+  updates_begun: Int = 0,
   seen: List<Int> = [],
   whole_values: List<List<Int>> = [],  // what the fields have held between updates
 }
@@ -78,44 +89,62 @@ pub fn torn_reads(block: Layout) -> Set<(Text, Text)> {
 
 fn race_for(block: Layout, value: Value, reader: ParticipantId) -> Race {
   var cells = List<Cell>()
-  for slot in value.fields.map(id => block.slots[id]) {
-    if slot.writer == reader { continue }
-    for address in addresses(slot) { cells.push(Cell { address, writer: slot.writer }) }
+  for slot in value.fields {
+    if block.slots[slot].writer == reader { continue }
+    for address in addresses(block.slots[slot]) { cells.push(Cell { address, slot }) }
   }
 
   cells.sort_by(cell => cell.address)
   bytes = List.filled_by(cells.size, at => at)
-  var counters = List<List<Int>>()
-  for slot in value.counters.map(id => block.slots[id]) {
+  var counters = List<Access>()
+  for slot in value.counters {
     counters.push([cells.size])
-    cells.push(Cell { address: slot.bytes.start, writer: slot.writer })
+    cells.push(Cell { address: block.slots[slot].bytes.start, slot })
   }
 
-  var updates = List<List<List<Int>>>()
+  // An update of any other value matters too, if it changes one of these fields or counters.
+  var updates = List<List<List<Access>>>()
   for id: ParticipantId, participant in block.participants {
     if id == reader { continue }
-    bumps = counters.filter(counter => cells[counter[0]].writer == id)
-    own = bytes.filter(at => cells[at].writer == id)
-    updates.push(bumps + by_unit(cells, own, participant.write_width) + bumps)
+    var choices = List<List<Access>>()
+    for updated in block.values {
+      changed = updated.fields.filter(field => block.slots[field].writer == id)
+      bumps = counters.filter(counter => guards_any(block, cells[counter[0]].slot, changed))
+      own = bytes.filter(at => changed.has(cells[at].slot))
+      accesses = bumps + by_unit(cells, own, participant.write_width) + bumps
+      if not accesses.is_empty() { choices.push_unique(accesses) }
+    }
+
+    updates.push(choices)
   }
 
   reads = counters + by_unit(cells, bytes, block.participants[reader].read_width) + counters
   Race { cells, data_size: bytes.size, reads, updates }
 }
 
-fn by_unit(cells: [Cell], positions: [Int], width: Int) -> List<List<Int>> {
+fn guards_any(block: Layout, counter: SlotId, fields: [SlotId]) -> Bool {
+  fields.any(
+    field => block.slots[field].writer == block.slots[counter].writer
+      and block.values.any(value => value.fields.has(field) and value.counters.has(counter))
+  )
+}
+
+fn by_unit(cells: [Cell], positions: [Int], width: Int) -> List<Access> {
   positions.group_by(at => cells[at].address / width).values()
 }
 
 fn can_tear(race: Race) -> Bool {
   var pending: List<State> = [
-    State { memory: race.cells.map(_ => 0), writes_done: race.updates.map(_ => 0) },
+    State { memory: race.cells.map(_ => 0), under_way: List.filled(race.updates.size, none) },
   ]
 
   var visited = Set<State>()
   while pending.pop() is some(popped) {
     var state = popped
-    if is_between_updates(race, state.memory) {
+
+    // Counts only rise, so what the fields held before the read began can't be seen again.
+    if state.reads_done == 0 { state.whole_values.clear() }
+    if state.under_way.all(progress => progress is none) {
       state.whole_values.push_unique(copy state.memory[..race.data_size])
     }
 
@@ -128,16 +157,27 @@ fn can_tear(race: Race) -> Bool {
 
     seen = state.seen + race.reads[state.reads_done].map(at => state.memory[at])
     pending.push(State { ..state, seen, reads_done: state.reads_done + 1 })
-    for writer, update in race.updates {
-      access = update.get(state.writes_done[writer]) else continue
-      var next = state
-      for at in access { next.memory[at] += 1 }
-      next.writes_done[writer] += 1
-      pending.push(next)
+    for writer, choices in race.updates {
+      if state.under_way[writer] is some(progress) {
+        pending.push(after_write(race, state, writer, progress))
+      } else if state.updates_begun < most_updates {
+        begun = State { ..state, updates_begun: state.updates_begun + 1 }
+        for update in 0..choices.size {
+          pending.push(after_write(race, begun, writer, Progress { update, done: 0 }))
+        }
+      }
     }
   }
 
   false
+}
+
+fn after_write(race: Race, take state: State, writer: Int, progress: Progress) -> State {
+  accesses = race.updates[writer][progress.update]
+  for at in accesses[progress.done] { state.memory[at] += 1 }
+  done = progress.done + 1
+  state.under_way[writer] = if done < accesses.size { Progress { ..progress, done } } else { none }
+  state
 }
 
 // Counts only rise, so once the reader has seen one that's odd or has since moved on, it's bound to
@@ -153,16 +193,6 @@ fn is_doomed(race: Race, state: State) -> Bool {
   false
 }
 
-fn is_between_updates(race: Race, memory: [Int]) -> Bool {
-  for a in 0..race.data_size {
-    for b in 0..a {
-      if race.cells[a].writer == race.cells[b].writer and memory[a] != memory[b] { return false }
-    }
-  }
-
-  true
-}
-
 // The reader keeps what it read if the counters were even, and the same before and after.
 fn keeps_torn_value(race: Race, state: State) -> Bool {
   counters = race.cells.size - race.data_size
@@ -171,4 +201,26 @@ fn keeps_torn_value(race: Race, state: State) -> Bool {
   before == state.seen[counters + race.data_size..]
     and before.all(count => count % 2 == 0)
     and not state.whole_values.has(value)
+}
+
+test "a counter protects a group from an update of another that shares its field" {
+  text = """
+    participant writer width 1
+    participant reader width 1
+    field x at 0 size 1 writer writer
+    field y at 1 size 2 writer writer
+    field z at 3 size 1 writer writer
+    group left fields x y
+    group right fields y z
+    counter n at 4 size 1 writer writer guards left
+    """
+
+  block = syntax.parse(text)
+  var race = race_for(block, block.values[0], ParticipantId(1))
+  expect race.updates == [[[[3], [0], [1], [2], [3]], [[3], [1], [2], [3]]]]
+  expect torn_reads(block).keys() == [("right", "reader")]
+
+  // It doesn't if the writer leaves the counter alone for that update.
+  race.updates[0][1] = [[1], [2]]
+  expect can_tear(race)
 }
