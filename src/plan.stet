@@ -15,6 +15,7 @@ const largest_counter = 4
 
 // Existing slots keep their ids, and any new counters follow them.
 pub fn propose(block: Layout) -> Layout fails NoRoom {
+  claim if succeeds { rules.keeps_layout(block, result) }
   claim if succeeds { rules.writers_are_apart(result) }
   claim if succeeds { rules.wide_values_are_guarded(result) }
   claim if succeeds { rules.slots_are_apart(result) }
@@ -31,6 +32,8 @@ pub fn propose(block: Layout) -> Layout fails NoRoom {
 }
 
 fn arrange_to_fit(block: Layout) -> Layout {
+  claim if succeeds { rules.keeps_layout(block, result) }
+
   gathered = bundles.gather(block)
   mended = arrange(block, gathered)
   if mended.used_size() <= block.capacity() { return mended }
@@ -42,6 +45,8 @@ fn arrange_to_fit(block: Layout) -> Layout {
 }
 
 fn arrange(block: Layout, gathered: [Bundle]) -> Layout {
+  claim rules.keeps_layout(block, result)
+
   (staying, moving) = choose_moves(block, gathered)
   var proposal = copy block, room = Space()
   for slot in staying.sorted_by(slot => slot.bytes.start) {
@@ -52,9 +57,13 @@ fn arrange(block: Layout, gathered: [Bundle]) -> Layout {
   for bundle in moving.sorted_by(
     bundle => (-writer(block, bundle.writer).width, bundle.writer, -bundle.alignment, -bundle.size)
   ) {
+    invariant rules.keeps_layout(block, proposal)
+
     Bundle { size, alignment, .. } = bundle
     base = room.allocate(Request { writer: writer(block, bundle.writer), size, alignment })
     for member in bundle.members {
+      invariant rules.keeps_layout(block, proposal)
+
       start = base + member.offset
       edit bytes = proposal.slots[member.slot].bytes
       bytes = Span { start, end: start + bytes.size() }
@@ -94,12 +103,18 @@ fn choose_moves(block: Layout, gathered: [Bundle]) -> (List<Slot>, List<Bundle>)
 
 // Each writer of a value gets its own counter, since two couldn't increment one safely.
 fn add_counters(edit block: Layout, edit room: Space) {
+  claim rules.keeps_layout(old block, block)
+
   var names = Set.of(block.slots.map(slot => slot.name) + block.values.map(value => value.name))
   for at in 0..block.values.size {
+    invariant rules.keeps_layout(old block, block)
+
     value = block.values[at]
     if not rules.is_too_wide(block, value) and not hazards.can_tear(block, value) { continue }
     writers = block.writers(value)
     for id in writers {
+      invariant rules.keeps_layout(old block, block)
+
       if block.is_guarded(value, id) { continue }
       size = min(block.narrowest_access(value, id), largest_counter)
       start = room.allocate(Request { writer: writer(block, id), size, alignment: size })

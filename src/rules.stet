@@ -1,7 +1,35 @@
-// What every proposal has to satisfy. Each rule is stated plainly in a spec function, and has a
-// quick test that's proved to imply it. The planner then needs no proof of its own.
+// What every proposal has to satisfy. Each rule is stated plainly in a spec function. Those about
+// offsets and guards have a quick test that's proved to imply them, so the search needs no proof.
 import ./layout { Layout, ParticipantId, Slot, SlotId, Value }
 import ./span { Span }
+
+// The proposal is the engineer's own layout, apart from its offsets and some new counters.
+pub spec fn keeps_layout(block: Layout, proposal: Layout) -> Bool {
+  proposal.block_size == block.block_size
+    and proposal.participants == block.participants
+    and keeps_slots(block.slots, proposal.slots)
+    and proposal.values.size == block.values.size
+    and every at, value in block.values {
+      keeps_value(value, proposal.values[at], block.slots.size)
+    }
+}
+
+pub spec fn keeps_slots(before: [Slot], after: [Slot]) -> Bool {
+  before.size <= after.size and every at, slot in before {
+    after[at].name == slot.name
+      and after[at].writer == slot.writer
+      and size_of(after[at]) == size_of(slot)
+  }
+}
+
+// A counter that's added is a new slot, and never one of the engineer's put to a second use.
+pub spec fn keeps_value(before: Value, after: Value, first_new_slot: Int) -> Bool {
+  after.name == before.name
+    and after.fields == before.fields
+    and after.readers == before.readers
+    and every id in before.counters { after.counters.has(id) }
+    and every id in after.counters { before.counters.has(id) or Int(id) >= first_new_slot }
+}
 
 // No byte of `other` is in a unit that `own`'s writer rewrites in order to change `own`.
 pub spec fn is_out_of_reach(block: Layout, own: Slot, other: Slot) -> Bool {
