@@ -1,15 +1,42 @@
 // Finds a layout's hazards, and builds an example of each.
-import ./layout { Layout, ParticipantId, SlotId, Value, ValueId }
+part proofs/hazards
+
+import ./layout { Layout, ParticipantId, Slot, SlotId, Value, ValueId }
 import ./replay { Action, Byte, Hazard, LostUpdate, Step, TornRead, reproduces }
-import ./span { Span, unit_at }
+import ./rules
+import ./span { Span, Width, unit_at }
 
 pub fn find(block: Layout) -> List<Hazard> {
+  require block.has_valid_ids()
+
   // No hazard is reported unless its accesses have been replayed, and did the harm.
   claim every hazard in result { reproduces(block, hazard) }
+
+  // None is missed, so an empty list means that the layout is safe.
+  claim has_every_torn_read(block, result)
+  claim if result.is_empty() { rules.reads_are_whole(block) }
 
   found = torn_reads(block) + lost_updates(block)
   if not found.all(hazard => reproduces(block, hazard)) { panic("an example doesn't reproduce") }
   found
+}
+
+pub spec fn has_every_torn_read(block: Layout, found: [Hazard]) -> Bool {
+  every at in 0..block.values.size { has_torn_reads_of(block, found, at) }
+}
+
+spec fn has_torn_reads_of(block: Layout, found: [Hazard], at: Int) -> Bool {
+  every reader in block.values[at].readers {
+    rules.is_read_whole(block, block.values[at], reader) or has_torn_read(found, at, reader)
+  }
+}
+
+pub spec fn has_torn_read(found: [Hazard], value: Int, reader: ParticipantId) -> Bool {
+  any hazard in found { is_torn_read(hazard, value, reader) }
+}
+
+spec fn is_torn_read(hazard: Hazard, value: Int, reader: ParticipantId) -> Bool {
+  hazard.harm is :torn_read(torn) and Int(torn.value) == value and torn.reader == reader
 }
 
 pub fn can_tear(block: Layout, value: Value) -> Bool {
@@ -35,8 +62,13 @@ fn Extent.joined(self, other: Extent) -> Extent {
 // Returns the extent of each writer's fields in a value. It leaves out the writers that have a
 // counter, since their fields can't change during a read that the reader keeps.
 fn unguarded_parts(block: Layout, value: Value) -> Map<ParticipantId, Extent> {
+  require block.has_ids_of(value)
+  claim covers_unguarded(block, value, result)
+
   var parts = Map<ParticipantId, Extent>()
-  for id in value.fields {
+  for at, id in value.fields {
+    invariant every done in value.fields[..at] { covers_slot(parts, block.slots[done]) }
+
     slot = block.slots[id]
     extent = Extent {
       first: Byte { slot: id, address: slot.bytes.start },
@@ -47,14 +79,31 @@ fn unguarded_parts(block: Layout, value: Value) -> Map<ParticipantId, Extent> {
     part = part.joined(extent)
   }
 
-  for id in value.counters { _ = parts.swap_remove(block.slots[id].writer) }
+  for id in value.counters {
+    invariant covers_unguarded(block, value, parts)
+
+    _ = parts.swap_remove(block.slots[id].writer)
+  }
+
   parts
 }
 
 // A read is whole exactly if each other writer's part takes one write, and all take one read.
 fn find_split(block: Layout, parts: Map<ParticipantId, Extent>, reader: ParticipantId) -> Split? {
+  claim if result is none { takes_one_access(block, parts, reader) }
+
   var whole: Extent? = none
   for writer, part in parts {
+    invariant every done, extent in parts {
+      if done != reader and not _rest.has(done) {
+        Int(done) < block.participants.size
+          and extent.is_in_one_unit(block.participants[done].write_width)
+          and whole is some(all)
+          and all.first.address <= extent.first.address
+          and extent.last.address <= all.last.address
+      }
+    }
+
     if writer == reader { continue }
     if not part.bytes().is_one_access(block.participants[writer].write_width) {
       return :in_write(part)
@@ -70,11 +119,26 @@ fn find_split(block: Layout, parts: Map<ParticipantId, Extent>, reader: Particip
 
 // Returns one hazard for each value and each reader that can get a mix of old and new bytes.
 fn torn_reads(block: Layout) -> List<Hazard> {
+  require block.has_valid_ids()
+  claim has_every_torn_read(block, result)
+
   var found = List<Hazard>()
   for id: ValueId, value in block.values {
+    invariant every at in 0..Int(id) { has_torn_reads_of(block, found, at) }
+
     parts = unguarded_parts(block, value)
-    for reader in value.readers {
-      match find_split(block, parts, reader) else continue {
+    for count, reader in value.readers {
+      invariant every at in 0..Int(id) { has_torn_reads_of(block, found, at) }
+      invariant every done in value.readers[..count] {
+        rules.is_read_whole(block, value, done) or has_torn_read(found, Int(id), done)
+      }
+
+      split = find_split(block, parts, reader) else {
+        proof one_access_is_whole(block, value, parts, reader)
+        continue
+      }
+
+      match split {
         :in_write(extent) => found.push(read_during_update(block, id, reader, extent))
         :in_read(extent) => found.push(update_during_read(block, id, reader, extent))
       }
@@ -86,6 +150,8 @@ fn torn_reads(block: Layout) -> List<Hazard> {
 
 // The writer stops after its first access, and the reader reads everything meanwhile.
 fn read_during_update(block: Layout, id: ValueId, reader: ParticipantId, part: Extent) -> Hazard {
+  claim is_torn_read(result, Int(id), reader)
+
   value = block.values[id]
   writer = block.slots[part.first.slot].writer
   pause = unit_at(part.first.address, block.participants[writer].write_width).end
@@ -100,6 +166,8 @@ fn read_during_update(block: Layout, id: ValueId, reader: ParticipantId, part: E
 // The reader stops once it has the first byte, and meanwhile the writers of the first and the last
 // byte make their updates, in that order.
 fn update_during_read(block: Layout, id: ValueId, reader: ParticipantId, whole: Extent) -> Hazard {
+  claim is_torn_read(result, Int(id), reader)
+
   value = block.values[id]
   pause = unit_at(whole.first.address, block.participants[reader].read_width).end
   (before, after) = split_steps(read_steps(block, value, reader), pause)

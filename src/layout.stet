@@ -25,6 +25,22 @@ pub data Layout {
   values: List<Value> = [],
 }
 
+// Whether every id names something that the layout has.
+pub fn Layout.has_valid_ids(self) -> Bool {
+  @slots.all(slot => Int(slot.writer) < @participants.size)
+    and @values.all(value => @has_ids_of(value))
+}
+
+pub fn Layout.has_ids_of(self, value: Value) -> Bool {
+  value.fields.all(id => @has_slot(id))
+    and value.counters.all(id => @has_slot(id))
+    and value.readers.all(id => Int(id) < @participants.size)
+}
+
+fn Layout.has_slot(self, id: SlotId) -> Bool {
+  Int(id) < @slots.size and Int(@slots[id].writer) < @participants.size
+}
+
 // How many bytes the slots may take.
 pub fn Layout.capacity(self) -> Int { @block_size else max_bytes }
 

@@ -1,7 +1,7 @@
 // What every proposal has to satisfy. Each rule is stated plainly in a spec function. Those about
 // offsets and guards have a quick test that's proved to imply them, so the search needs no proof.
 import ./layout { Layout, ParticipantId, Slot, SlotId, Value }
-import ./span { Span }
+import ./span { Span, Width }
 
 // The proposal is the engineer's own layout, apart from its offsets and some new counters.
 pub spec fn keeps_layout(block: Layout, proposal: Layout) -> Bool {
@@ -29,6 +29,46 @@ pub spec fn keeps_value(before: Value, after: Value, first_new_slot: Int) -> Boo
     and after.readers == before.readers
     and every id in before.counters { after.counters.has(id) }
     and every id in after.counters { before.counters.has(id) or Int(id) >= first_new_slot }
+}
+
+// However the accesses fall, the reader can't get a mix of old and new bytes. Any two bytes that
+// can change under it are in one of its reads and, if they have one writer, in one of its writes.
+pub spec fn is_read_whole(block: Layout, value: Value, reader: ParticipantId) -> Bool {
+  every a in value.fields {
+    every b in value.fields {
+      if can_change(block, value, reader, a) and can_change(block, value, reader, b) {
+        stay_together(block, reader, block.slots[a], block.slots[b])
+      }
+    }
+  }
+}
+
+// A participant doesn't race with itself, and starts over if a writer that has a counter gets in.
+pub spec fn can_change(block: Layout, value: Value, reader: ParticipantId, field: SlotId) -> Bool {
+  block.slots[field].writer != reader and not has_counter(block, value, block.slots[field].writer)
+}
+
+pub spec fn has_counter(block: Layout, value: Value, writer: ParticipantId) -> Bool {
+  any counter in value.counters { block.slots[counter].writer == writer }
+}
+
+pub spec fn stay_together(block: Layout, reader: ParticipantId, a: Slot, b: Slot) -> Bool {
+  are_in_one_unit(a.bytes, b.bytes, block.participants[reader].read_width)
+    and if a.writer == b.writer {
+      are_in_one_unit(a.bytes, b.bytes, block.participants[a.writer].write_width)
+    }
+}
+
+pub spec fn are_in_one_unit(a: Span, b: Span, width: Width) -> Bool {
+  every x in a.start..a.end {
+    every y in b.start..b.end { x / width == y / width }
+  }
+}
+
+pub spec fn reads_are_whole(block: Layout) -> Bool {
+  every value in block.values {
+    every reader in value.readers { is_read_whole(block, value, reader) }
+  }
 }
 
 // No byte of `other` is in a unit that `own`'s writer rewrites in order to change `own`.
@@ -139,7 +179,7 @@ spec fn share_of(block: Layout, value: Value, writer: ParticipantId) -> Int {
 spec fn size_of(slot: Slot) -> Int { slot.bytes.end - slot.bytes.start }
 
 pub fn is_too_wide(block: Layout, value: Value) -> Bool {
-  require has_valid_ids(block, value)
+  require block.has_ids_of(value)
   claim result == exceeds_one_access(block, value)
 
   total = value.fields.sum(id => block.slots[id].bytes.size())
@@ -154,7 +194,7 @@ pub fn is_too_wide(block: Layout, value: Value) -> Bool {
 }
 
 fn bytes_written(block: Layout, value: Value, writer: ParticipantId) -> Int {
-  require has_valid_ids(block, value)
+  require block.has_ids_of(value)
   claim result == share_of(block, value, writer)
 
   value.fields
@@ -173,21 +213,11 @@ pub spec fn wide_values_are_guarded(block: Layout) -> Bool {
 }
 
 pub fn guards_wide_values(block: Layout) -> Bool {
-  require block.values.all(value => has_valid_ids(block, value))
+  require block.has_valid_ids()
   claim result == wide_values_are_guarded(block)
 
   block.values.all(
     value => not is_too_wide(block, value)
       or value.fields.all(id => block.is_guarded(value, block.slots[id].writer))
   )
-}
-
-fn has_valid_ids(block: Layout, value: Value) -> Bool {
-  value.fields.all(id => is_valid_slot(block, id))
-    and value.counters.all(id => is_valid_slot(block, id))
-    and value.readers.all(id => Int(id) < block.participants.size)
-}
-
-fn is_valid_slot(block: Layout, id: SlotId) -> Bool {
-  Int(id) < block.slots.size and Int(block.slots[id].writer) < block.participants.size
 }
