@@ -8,13 +8,15 @@ import ./span { Span, Width, unit_at }
 
 pub fn find(block: Layout) -> List<Hazard> {
   require block.has_valid_ids()
+  proved require rules.slots_are_apart(block)
 
   // No hazard is reported unless its accesses have been replayed, and did the harm.
   claim every hazard in result { reproduces(block, hazard) }
 
   // None is missed, so an empty list means that the layout is safe.
   claim has_every_torn_read(block, result)
-  claim if result.is_empty() { rules.reads_are_whole(block) }
+  claim has_every_lost_update(block, result)
+  claim if result.is_empty() { rules.has_no_hazard(block) }
 
   found = torn_reads(block) + lost_updates(block)
   if not found.all(hazard => reproduces(block, hazard)) { panic("an example doesn't reproduce") }
@@ -37,6 +39,24 @@ pub spec fn has_torn_read(found: [Hazard], value: Int, reader: ParticipantId) ->
 
 spec fn is_torn_read(hazard: Hazard, value: Int, reader: ParticipantId) -> Bool {
   hazard.harm is :torn_read(torn) and Int(torn.value) == value and torn.reader == reader
+}
+
+pub spec fn has_every_lost_update(block: Layout, found: [Hazard]) -> Bool {
+  every own in block.slots {
+    every at, other in block.slots {
+      own.writer == other.writer
+        or rules.is_out_of_reach(block, own, other)
+        or has_lost_update(found, own.writer, at)
+    }
+  }
+}
+
+pub spec fn has_lost_update(found: [Hazard], rewriter: ParticipantId, slot: Int) -> Bool {
+  any hazard in found { is_lost_update(hazard, rewriter, slot) }
+}
+
+spec fn is_lost_update(hazard: Hazard, rewriter: ParticipantId, slot: Int) -> Bool {
+  hazard.harm is :lost_update(lost) and lost.rewriter == rewriter and Int(lost.undone.slot) == slot
 }
 
 pub fn can_tear(block: Layout, value: Value) -> Bool {
@@ -228,36 +248,72 @@ fn split_steps(steps: [Step], address: Int) -> (List<Step>, List<Step>) {
 
 // Returns one hazard for each slot and each other participant that rewrites a part of it.
 fn lost_updates(block: Layout) -> List<Hazard> {
+  require block.has_valid_ids()
+  proved require rules.slots_are_apart(block)
+  claim has_every_lost_update(block, result)
+
   ids = block.slots_by_offset()
-  var found = List<Hazard>(), reported = Set<(ParticipantId, SlotId)>()
+  var losses = Losses {}
   var last_unit = SideTable<ParticipantId, Span?>.filled(block.participants, none)
   for at, id in ids {
+    invariant losses.has_units(block, last_unit.items)
+    invariant every done in ids[..at] { losses.has_ends(block, block.slots[done]) }
+
     slot = block.slots[id]
     width = block.participants[slot.writer].write_width
 
     // Only a slot's first and last units have room for a neighbor.
-    for unit in [unit_at(slot.bytes.start, width), unit_at(slot.bytes.end - 1, width)] {
+    ends = [slot.bytes.start, slot.bytes.end - 1]
+    for count, address in ends {
+      invariant losses.has_units(block, last_unit.items)
+      invariant every done in ids[..at] { losses.has_ends(block, block.slots[done]) }
+      invariant every done in ends[..count] { losses.has_unit(block, slot.writer, done) }
+
+      unit = unit_at(address, width)
+      prove unit.start - unit.start % width == address - address % width
       if last_unit[slot.writer] == unit { continue }
       last_unit[slot.writer] = unit
-      var first = at
-      while first > 0 and block.slots[ids[first - 1]].bytes.end > unit.start { first -= 1 }
-      for neighbor in ids[first..] {
-        if block.slots[neighbor].bytes.start >= unit.end { break }
-        if block.slots[neighbor].writer == slot.writer or reported.has((slot.writer, neighbor)) {
-          continue
-        }
-
-        reported.add((slot.writer, neighbor))
-        found.push(lost_update(block, id, unit, neighbor))
-      }
+      losses.add_unit(block, ids, at, unit)
     }
   }
 
-  found
+  proof ends_are_enough(block, losses)
+  take losses.found
+}
+
+type Losses { found: List<Hazard> = [], reported: Set<(ParticipantId, SlotId)> = Set() }
+  claim every pair in @reported { has_lost_update(@found, pair.0, Int(pair.1)) }
+
+// Adds what the writer of `ids[at]` can undo as it rewrites one of that slot's units.
+fn Losses.add_unit(edit self, block: Layout, ids: [SlotId], at: Size, unit: Span) {
+  proved require are_in_order(block, ids) and at < ids.size
+  proved require block.has_valid_ids()
+    and is_unit(unit, block.participants[block.slots[ids[at]].writer].write_width)
+  proved require not rules.are_disjoint(unit, block.slots[ids[at]].bytes)
+  claim @has_unit(block, block.slots[ids[at]].writer, unit.start)
+  claim every pair in old @reported { @reported.has(pair) }
+
+  rewriter = block.slots[ids[at]].writer
+  var first = at
+  while first > 0 and block.slots[ids[first - 1]].bytes.end > unit.start { first -= 1 }
+  for count, neighbor in ids[first..] {
+    invariant every pair in @reported { has_lost_update(@found, pair.0, Int(pair.1)) }
+    invariant every pair in old @reported { @reported.has(pair) }
+    invariant every done in ids[..first + count] {
+      @has_neighbor(block, rewriter, unit.start, done)
+    }
+
+    if block.slots[neighbor].bytes.start >= unit.end { break }
+    if block.slots[neighbor].writer == rewriter or @reported.has((rewriter, neighbor)) { continue }
+    @found.push(lost_update(block, ids[at], unit, neighbor))
+    @reported.add((rewriter, neighbor))
+  }
 }
 
 // The neighbor is updated after `beside`'s writer has read the unit, and before it writes it back.
 fn lost_update(block: Layout, beside: SlotId, unit: Span, neighbor: SlotId) -> Hazard {
+  claim is_lost_update(result, block.slots[beside].writer, Int(neighbor))
+
   rewriter = block.slots[beside].writer
   victim = block.slots[neighbor]
   undone = Byte { slot: neighbor, address: max(victim.bytes.start, unit.start) }

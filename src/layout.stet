@@ -45,6 +45,17 @@ fn Layout.has_slot(self, id: SlotId) -> Bool {
 pub fn Layout.capacity(self) -> Int { @block_size else max_bytes }
 
 pub fn Layout.slots_by_offset(self) -> List<SlotId> {
+  claim result.size == @slots.size and every id in result { Int(id) < @slots.size }
+  claim every at in 0..@slots.size {
+    any id in result { Int(id) == at }
+  }
+
+  claim every j in 0..result.size {
+    every i in 0..j {
+      result[i] != result[j] and @slots[result[i]].bytes.start <= @slots[result[j]].bytes.start
+    }
+  }
+
   var ids = List.filled_by(@slots.size, at => SlotId.at(@slots, at))
   ids.sort_by_int(id => @slots[id].bytes.start)
   ids

@@ -7,6 +7,7 @@ import ./layout { Layout }
 import ./plan
 import ./report
 import ./rewrite
+import ./rules
 import ./syntax
 
 // Finds values in a shared memory block that could be read half-updated, or lose an update.
@@ -25,6 +26,8 @@ fn complain(exit_code: u8, message: Str) -> u8 {
 }
 
 fn check(block: Layout) -> u8 {
+  proved require rules.slots_are_apart(block)
+
   found = hazards.find(block)
   io.with_stdout(add => {
     for hazard in found { add(report.describe_hazard(block, hazard) + "\n") }

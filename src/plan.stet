@@ -18,6 +18,7 @@ pub fn propose(block: Layout) -> Layout fails NoRoom {
   claim if succeeds { rules.keeps_layout(block, result) }
   claim if succeeds { rules.writers_are_apart(result) }
   claim if succeeds { rules.wide_values_are_guarded(result) }
+  claim if succeeds { rules.has_no_hazard(result) }
   claim if succeeds { rules.slots_are_apart(result) }
   claim if succeeds {
     every slot in result.slots { slot.bytes.end <= block.capacity() }

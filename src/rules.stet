@@ -31,6 +31,11 @@ pub spec fn keeps_value(before: Value, after: Value, first_new_slot: Int) -> Boo
     and every id in after.counters { before.counters.has(id) or Int(id) >= first_new_slot }
 }
 
+// No read can be torn, and no write can undo another participant's update.
+pub spec fn has_no_hazard(block: Layout) -> Bool {
+  reads_are_whole(block) and writers_are_apart(block)
+}
+
 // However the accesses fall, the reader can't get a mix of old and new bytes. Any two bytes that
 // can change under it are in one of its reads and, if they have one writer, in one of its writes.
 pub spec fn is_read_whole(block: Layout, value: Value, reader: ParticipantId) -> Bool {
@@ -113,7 +118,7 @@ pub fn separates_slots(block: Layout) -> Bool {
 
 data Holding { bytes: Span, owner: Int }
 
-spec fn are_disjoint(a: Span, b: Span) -> Bool { a.end <= b.start or b.end <= a.start }
+pub spec fn are_disjoint(a: Span, b: Span) -> Bool { a.end <= b.start or b.end <= a.start }
 
 // Whether no byte has two owners.
 fn are_exclusive(holdings: [Holding]) -> Bool {

@@ -1,5 +1,6 @@
 // Reads a layout file, which has one statement on each line, in any order. README.md describes it.
 import ./layout { Layout, Participant, ParticipantId, Slot, SlotId, Value }
+import ./rules
 import ./span { Span, Width, max_bytes }
 
 pub data Mistake { line: Int, message: Text }
@@ -26,6 +27,8 @@ type Reader {
 }
 
 pub fn parse(text: Str) -> Layout {
+  claim if succeeds { rules.slots_are_apart(result) }
+
   statements = split_statements(text)
   var reader = Reader {}
   for kind in Kind.all {
@@ -206,8 +209,16 @@ fn Reader.participant(self, statement: Statement, name: Str) -> ParticipantId {
 }
 
 fn Reader.refuse_overlaps(self) {
+  claim if succeeds { rules.slots_are_apart(@layout) }
+
   ids = @layout.slots_by_offset()
   for at in 1..ids.size {
+    invariant every j in 0..min(at, ids.size) {
+      every i in 0..j {
+        @layout.slots[ids[i]].bytes.end <= @layout.slots[ids[j]].bytes.start
+      }
+    }
+
     before = @layout.slots[ids[at - 1]]
     slot = @layout.slots[ids[at]]
     if slot.bytes.start < before.bytes.end {

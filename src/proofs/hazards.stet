@@ -69,3 +69,87 @@ proof fn in_one_unit(first: Extent, second: Extent, a: Span, b: Span, width: Wid
   require second.last.address / width <= first.first.address / width
   claim rules.are_in_one_unit(a, b, width)
 }
+
+// These are all of the slots, and each ends before the next begins.
+spec fn are_in_order(block: Layout, ids: [SlotId]) -> Bool {
+  (every id in ids { Int(id) < block.slots.size })
+    and (every at in 0..block.slots.size {
+      any id in ids { Int(id) == at }
+    })
+    and every j in 0..ids.size {
+      every i in 0..j {
+        block.slots[ids[i]].bytes.end <= block.slots[ids[j]].bytes.start
+      }
+    }
+}
+
+// If this slot has bytes in the rewriter's unit around `address`, it's been reported.
+spec fn Losses.has_neighbor(
+  self,
+  block: Layout,
+  rewriter: ParticipantId,
+  address: Int,
+  id: SlotId,
+) -> Bool {
+  block.slots[id].writer == rewriter
+    or is_outside_unit(block.slots[id].bytes, address, block.participants[rewriter].write_width)
+    or @reported.has((rewriter, id))
+}
+
+spec fn is_outside_unit(bytes: Span, address: Int, width: Width) -> Bool {
+  start = address - address % width
+  bytes.end <= start or start + width <= bytes.start
+}
+
+spec fn Losses.has_unit(self, block: Layout, rewriter: ParticipantId, address: Int) -> Bool {
+  every id: SlotId {
+    if Int(id) < block.slots.size { @has_neighbor(block, rewriter, address, id) }
+  }
+}
+
+spec fn Losses.has_units(self, block: Layout, units: [Span?]) -> Bool {
+  every writer: ParticipantId {
+    if Int(writer) < units.size and units[Int(writer)] is some(unit) {
+      @has_unit(block, writer, unit.start)
+    }
+  }
+}
+
+spec fn Losses.has_ends(self, block: Layout, slot: Slot) -> Bool {
+  @has_unit(block, slot.writer, slot.bytes.start)
+    and @has_unit(block, slot.writer, slot.bytes.end - 1)
+}
+
+proof fn ends_are_enough(block: Layout, losses: Losses) {
+  require block.has_valid_ids() and rules.slots_are_apart(block) and block.slots.size <= 1 << 32
+  require every slot in block.slots { losses.has_ends(block, slot) }
+  claim has_every_lost_update(block, losses.found)
+
+  prove every own in block.slots {
+    every at, other in block.slots {
+      if own.writer != other.writer and not has_lost_update(losses.found, own.writer, at) {
+        rules.is_out_of_reach(block, own, other)
+      }
+    }
+  } by {
+    prove losses.has_neighbor(block, own.writer, own.bytes.start, SlotId(at))
+    prove losses.has_neighbor(block, own.writer, own.bytes.end - 1, SlotId(at))
+    beyond_the_ends(block, own, other)
+  }
+}
+
+proof fn beyond_the_ends(block: Layout, own: Slot, other: Slot) {
+  require Int(own.writer) < block.participants.size
+  require rules.are_disjoint(own.bytes, other.bytes)
+  require is_outside_unit(other.bytes, own.bytes.start, block.participants[own.writer].write_width)
+  require is_outside_unit(
+    other.bytes,
+    own.bytes.end - 1,
+    block.participants[own.writer].write_width,
+  )
+  claim rules.is_out_of_reach(block, own, other)
+}
+
+spec fn is_unit(bytes: Span, width: Width) -> Bool {
+  bytes.start % width == 0 and bytes.end == bytes.start + width
+}
