@@ -1,6 +1,7 @@
 // Finds a layout's hazards, and builds an example of each.
 part proofs/hazards
 
+import ./examples
 import ./layout { Layout, ParticipantId, Slot, SlotId, Value, ValueId }
 import ./replay { Action, Byte, Hazard, LostUpdate, Step, TornRead, reproduces }
 import ./rules
@@ -11,7 +12,7 @@ pub fn find(block: Layout) -> List<Hazard> {
   proved require rules.slots_are_apart(block)
 
   // No hazard is reported unless its accesses have been replayed, and did the harm.
-  claim every hazard in result { reproduces(block, hazard) }
+  claim every hazard in result { examples.is_example(block, hazard) }
 
   // None is missed, so an empty list means that the layout is safe.
   claim has_every_torn_read(block, result)

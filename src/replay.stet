@@ -1,6 +1,9 @@
 // Hazards, and the simulation that confirms one by replaying its accesses. Bytes don't affect each
 // other, so it follows only the one or two that go wrong, however large their fields are.
-import ./layout { Layout, Participant, ParticipantId, SlotId, ValueId }
+part proofs/replay
+
+import ./examples
+import ./layout { Layout, Participant, ParticipantId, SlotId, Value, ValueId }
 import ./span { Span, Width }
 
 pub table Action | verb: Str {
@@ -39,9 +42,15 @@ pub table Effect | label: Str {
 
 // Returns each step's effect on a byte, which starts out old.
 pub fn effects(block: Layout, steps: [Step], byte: Byte) -> List<Effect> {
+  claim result.size == steps.size
+  claim every at, effect in result { can_have(block, steps[at], byte, effect) }
+
   writer = block.slots[byte.slot].writer
   var is_new = false, last_read = Map<ParticipantId, Bool>(), found = List<Effect>()
-  for step in steps {
+  for count, step in steps {
+    invariant found.size == count
+    invariant every at, effect in found { can_have(block, steps[at], byte, effect) }
+
     was_new = is_new
     if step.action != :check and step.bytes.has(byte.address) {
       if step.action == :read {
@@ -71,7 +80,11 @@ pub fn Step.width(self, block: Layout) -> Width { @action.width(block.participan
 
 // Whether the participants can make the hazard's accesses, and those do the harm that it names.
 pub fn reproduces(block: Layout, hazard: Hazard) -> Bool {
-  for step in hazard.steps {
+  claim if result and block.has_valid_ids() { examples.is_example(block, hazard) }
+
+  for at, step in hazard.steps {
+    invariant every done in hazard.steps[..at] { examples.is_possible(block, done) }
+
     width = step.width(block)
     if step.bytes.start % width != 0 or step.bytes.end % width != 0 { return false }
   }
@@ -83,40 +96,134 @@ pub fn reproduces(block: Layout, hazard: Hazard) -> Bool {
 }
 
 fn tears_read(block: Layout, steps: [Step], torn: TornRead) -> Bool {
-  value = block.values[torn.value]
-  for byte in [torn.stale, torn.fresh] {
-    slot = block.slots[byte.slot]
-    if not value.fields.has(byte.slot) or not slot.bytes.has(byte.address) { return false }
+  claim if result and block.has_valid_ids() { examples.shows_torn_read(block, steps, torn) }
 
-    // A participant doesn't race with itself, and a counter would have it read again.
-    if slot.writer == torn.reader or block.is_guarded(value, slot.writer) { return false }
+  value = block.values[torn.value]
+  if not is_exposed(block, torn, torn.stale) or not is_exposed(block, torn, torn.fresh) {
+    return false
   }
+
+  (stale_writer, fresh_writer) =
+    (block.slots[torn.stale.slot].writer, block.slots[torn.fresh.slot].writer)
+  is_one_update = stale_writer == fresh_writer
+  is_one_race = value.readers.has(torn.reader)
+    and steps.all(step => match step.action {
+      :read | :check => step.who == torn.reader
+      :write => step.who == stale_writer or step.who == fresh_writer
+      :write_back => false
+    })
+    and makes_one_pass(block, steps, value, torn.reader, :read)
+    and makes_one_pass(block, steps, value, stale_writer, :write)
+    and (is_one_update or makes_one_pass(block, steps, value, fresh_writer, :write))
+  if not is_one_race { return false }
 
   stale = effects(block, steps, torn.stale)
   fresh = effects(block, steps, torn.fresh)
+  stale_read = stale.find(:got_old) else return false
   stale_written = stale.find(:updated) else return false
   fresh_written = fresh.find(:updated) else return false
+  fresh_read = fresh.find(:got_new) else return false
+  proof examples.only_time(steps, torn.reader, :read, torn.stale.address, stale_read)
+  proof examples.only_time(steps, stale_writer, :write, torn.stale.address, stale_written)
+  proof examples.only_time(steps, fresh_writer, :write, torn.fresh.address, fresh_written)
+  proof examples.only_time(steps, torn.reader, :read, torn.fresh.address, fresh_read)
 
   // Two writers' bytes only disagree if the block never held that pair.
-  is_one_update = block.slots[torn.stale.slot].writer == block.slots[torn.fresh.slot].writer
-  value.readers.has(torn.reader)
-    and last_seen(steps, stale, torn.reader) == :got_old
-    and last_seen(steps, fresh, torn.reader) == :got_new
+  stale_read < stale_written
+    and fresh_written < fresh_read
     and (is_one_update or stale_written < fresh_written)
 }
 
-fn last_seen(steps: [Step], changes: [Effect], reader: ParticipantId) -> Effect? {
-  for at, step in reverse steps {
-    if step.who == reader and changes[at] is :got_old | :got_new { return changes[at] }
+// A participant doesn't race with itself, and a counter would have it read again.
+fn is_exposed(block: Layout, torn: TornRead, byte: Byte) -> Bool {
+  value = block.values[torn.value]
+  slot = block.slots[byte.slot]
+  value.fields.has(byte.slot)
+    and slot.bytes.has(byte.address)
+    and slot.writer != torn.reader
+    and not block.is_guarded(value, slot.writer)
+}
+
+// Whether `who` reads all of the others' fields, or writes all of its own, in ascending order.
+fn makes_one_pass(
+  block: Layout,
+  steps: [Step],
+  value: Value,
+  who: ParticipantId,
+  action: Action,
+) -> Bool {
+  claim if result and action == :read { examples.reads_once(block, steps, value, who) }
+  claim if result and action == :write { examples.updates_once(block, steps, value, who) }
+
+  runs = ascending_runs(steps, who, action) else return false
+  value.fields.all(id => {
+    slot = block.slots[id]
+    is_needed = (slot.writer == who) == (action == :write)
+    not is_needed or covers(runs, slot.bytes)
+  })
+}
+
+// Returns the bytes of each such step, or none if one doesn't come above those before it.
+fn ascending_runs(steps: [Step], who: ParticipantId, action: Action) -> List<Span>? {
+  claim if result is some(runs) {
+    examples.never_repeats(steps, who, action) and are_runs_of(runs, steps, who, action)
   }
 
-  none
+  var runs = List<Span>(), end = 0
+  for at, step in steps {
+    invariant examples.never_repeats(steps[..at], who, action)
+      and are_runs_of(runs, steps, who, action)
+    invariant every done in steps[..at] {
+      done.who != who or done.action != action or done.bytes.end <= end
+    }
+
+    if step.who != who or step.action != action { continue }
+    if step.bytes.start < end { return none }
+    end = step.bytes.end
+    runs.push(step.bytes)
+  }
+
+  runs
+}
+
+// Whether every one of the bytes is in a run. The runs are in ascending order.
+fn covers(runs: [Span], bytes: Span) -> Bool {
+  claim if result {
+    every byte in bytes.start..bytes.end {
+      any run in runs { run.has(byte) }
+    }
+  }
+
+  var next = bytes.start
+  for run in runs[runs.partition_point(run => run.end <= bytes.start)..] {
+    invariant every byte in bytes.start..next {
+      any done in runs { done.has(byte) }
+    }
+
+    if run.start > next { return false }
+    if run.end >= bytes.end { return true }
+    next = run.end
+  }
+
+  false
 }
 
 fn loses_update(block: Layout, steps: [Step], lost: LostUpdate) -> Bool {
-  changes = effects(block, steps, lost.undone)
-  last = changes.find_last_where(effect => effect is :updated | :restored) else return false
-  block.slots[lost.undone.slot].bytes.has(lost.undone.address)
-    and changes[last] == :restored
-    and steps[last].who == lost.rewriter
+  claim if result { examples.shows_lost_update(block, steps, lost) }
+
+  [load, update, store] = steps else return false
+  (own, victim, unit) = (block.slots[lost.beside], block.slots[lost.undone.slot], store.bytes)
+  own.writer == lost.rewriter
+    and victim.writer != lost.rewriter
+    and victim.bytes.has(lost.undone.address)
+    and unit.size() == block.participants[lost.rewriter].write_width
+    and unit.overlaps(own.bytes)
+    and load.does(lost.rewriter, :read, unit)
+    and update.does(victim.writer, :write, victim.bytes)
+    and store.does(lost.rewriter, :write_back, unit)
+    and effects(block, steps, lost.undone) is [:got_old, :updated, :restored]
+}
+
+fn Step.does(self, who: ParticipantId, action: Action, bytes: Span) -> Bool {
+  @who == who and @action == action and @bytes.start <= bytes.start and bytes.end <= @bytes.end
 }

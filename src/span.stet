@@ -13,6 +13,8 @@ pub fn Span.size(self) -> Int { @end - @start }
 
 pub fn Span.has(self, byte: Int) -> Bool { @start <= byte < @end }
 
+pub fn Span.overlaps(self, other: Span) -> Bool { @start < other.end and other.start < @end }
+
 // Returns the smallest span that has both.
 pub fn Span.joined(self, other: Span) -> Span {
   Span { start: min(@start, other.start), end: max(@end, other.end) }
