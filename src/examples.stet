@@ -1,6 +1,8 @@
 // What it takes for a sequence of accesses to reproduce a hazard, stated plainly. The replay is
 // proved to accept nothing else.
-import ./layout { Layout, ParticipantId, Value }
+part proofs/examples
+
+import ./layout { Layout, ParticipantId, Slot, Value }
 import ./replay { Action, Byte, Hazard, LostUpdate, Step, TornRead }
 import ./rules
 import ./span { Span, Width }
@@ -141,4 +143,41 @@ pub proof fn only_time(steps: [Step], who: ParticipantId, action: Action, byte: 
   require never_repeats(steps, who, action)
   require 0 <= at < steps.size and does(steps[at], who, action, byte)
   claim time_of(steps, who, action, byte) == at
+}
+
+// The rules that call a layout safe were worked out by reasoning about units. This ties them to the
+// accesses: a hazard only has an example if it breaks one.
+pub proof fn breaks_a_rule(block: Layout, hazard: Hazard) {
+  require block.has_valid_ids() and is_example(block, hazard)
+  claim if hazard.harm is :torn_read(torn) {
+    not rules.is_read_whole(block, block.values[torn.value], torn.reader)
+  }
+
+  claim if hazard.harm is :lost_update(lost) {
+    not rules.is_out_of_reach(block, block.slots[lost.beside], block.slots[lost.undone.slot])
+  }
+
+  match hazard.harm {
+    :torn_read(torn) => {
+      (stale, fresh) = (block.slots[torn.stale.slot], block.slots[torn.fresh.slot])
+      (x, y) = (torn.stale.address, torn.fresh.address)
+      same_time(block, hazard.steps, torn.reader, :read, x, y)
+      same_time(block, hazard.steps, stale.writer, :write, x, y)
+      one_unit_has(stale.bytes, fresh.bytes, block.participants[torn.reader].read_width, x, y)
+      one_unit_has(stale.bytes, fresh.bytes, block.participants[stale.writer].write_width, x, y)
+      prove not rules.stay_together(block, torn.reader, stale, fresh)
+    }
+    :lost_update(lost) => {
+      unit = hazard.steps[2].bytes
+      written = max(block.slots[lost.beside].bytes.start, unit.start)
+      is_one_unit(unit, block.participants[lost.rewriter].write_width, written, lost.undone.address)
+      is_in_reach(
+        block,
+        block.slots[lost.beside],
+        block.slots[lost.undone.slot],
+        written,
+        lost.undone.address,
+      )
+    }
+  }
 }

@@ -3,7 +3,7 @@ part proofs/hazards
 
 import ./examples
 import ./layout { Layout, ParticipantId, Slot, SlotId, Value, ValueId }
-import ./replay { Action, Byte, Hazard, LostUpdate, Step, TornRead, reproduces }
+import ./replay { Action, Byte, Harm, Hazard, LostUpdate, Step, TornRead, reproduces }
 import ./rules
 import ./span { Span, Width, unit_at }
 
@@ -17,11 +17,26 @@ pub fn find(block: Layout) -> List<Hazard> {
   // None is missed, so an empty list means that the layout is safe.
   claim has_every_torn_read(block, result)
   claim has_every_lost_update(block, result)
-  claim if result.is_empty() { rules.has_no_hazard(block) }
+  claim result.is_empty() == rules.has_no_hazard(block)
+
+  // Whatever harm an example could show, one that's reported names the same things.
+  claim every possible: Hazard {
+    if examples.is_example(block, possible) { is_reported(result, possible.harm) }
+  } by {
+    examples.breaks_a_rule(block, possible)
+  }
 
   found = torn_reads(block) + lost_updates(block)
   if not found.all(hazard => reproduces(block, hazard)) { panic("an example doesn't reproduce") }
+  proof if found.first() is some(hazard) { examples.breaks_a_rule(block, hazard) }
   found
+}
+
+pub spec fn is_reported(found: [Hazard], harm: Harm) -> Bool {
+  match harm {
+    :torn_read(torn) => has_torn_read(found, Int(torn.value), torn.reader)
+    :lost_update(lost) => has_lost_update(found, lost.rewriter, Int(lost.undone.slot))
+  }
 }
 
 pub spec fn has_every_torn_read(block: Layout, found: [Hazard]) -> Bool {
