@@ -27,6 +27,9 @@ fn complain(exit_code: u8, message: Str) -> u8 {
 
 fn check(block: Layout) -> u8 {
   proved require rules.slots_are_apart(block)
+  claim if succeeds {
+    result == if rules.has_no_hazard(block) { 0 } else { unsafe_layout }
+  }
 
   found = hazards.find(block)
   io.with_stdout(add => {

@@ -15,7 +15,7 @@ const largest_counter = 4
 
 // Existing slots keep their ids, and any new counters follow them.
 pub fn propose(block: Layout) -> Layout fails NoRoom {
-  claim if succeeds { rules.keeps_layout(block, result) }
+  claim if succeeds { result.has_valid_ids() and rules.keeps_layout(block, result) }
   claim if succeeds { rules.writers_are_apart(result) }
   claim if succeeds { rules.wide_values_are_guarded(result) }
   claim if succeeds { rules.has_no_hazard(result) }

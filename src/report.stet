@@ -1,9 +1,13 @@
 // Words the results for an engineer.
 import unicode
+import ./examples
 import ./layout { Layout }
 import ./replay { Byte, Hazard, LostUpdate, Step, TornRead }
+import ./rules
 
 pub fn describe_hazard(block: Layout, hazard: Hazard) -> Text {
+  proved require block.has_valid_ids() and examples.is_example(block, hazard)
+
   match hazard.harm {
     :torn_read(torn) => describe_torn_read(block, torn, hazard.steps)
     :lost_update(lost) => describe_lost_update(block, lost, hazard.steps)
@@ -18,6 +22,9 @@ const protocol = """
   """
 
 pub fn verdict(block: Layout, hazards: [Hazard]) -> Text {
+  proved require block.has_valid_ids() and hazards.is_empty() == rules.has_no_hazard(block)
+  claim result.starts_with("No hazards") == rules.has_no_hazard(block)
+
   if not hazards.is_empty() {
     return "{hazards.size.with_noun("hazard")}. Run `torn fix` for a proposal.\n"
   }

@@ -1,10 +1,17 @@
 // Writes a proposal as an edit of the engineer's own file, so that its comments and order survive.
 import ./layout { Layout, Slot }
+import ./rules
 
 const blank = ascii_set(" \t\r\u{c}")
 
 // `block` is what `text` describes.
 pub fn apply(text: Str, block: Layout, proposal: Layout) -> Text {
+  // Only a layout that keeps every rule is ever written out.
+  proved require proposal.has_valid_ids() and rules.keeps_layout(block, proposal)
+  proved require rules.has_no_hazard(proposal) and rules.wide_values_are_guarded(proposal)
+  proved require rules.slots_are_apart(proposal)
+  proved require every slot in proposal.slots { slot.bytes.end <= block.capacity() }
+
   var moved = Map<Text, Int>()
   for at, slot in block.slots {
     start = proposal.slots[at].bytes.start
