@@ -1,5 +1,8 @@
 // These tests run the real main on a simulated machine.
 import server/scenarios { CommandResult, run_command, write_file }
+import ./layout { SlotId }
+import ./model
+import ./samples { Sample }
 
 fn with_tool(scene: fn()) { scenarios.run(main, autostart: false, scene) }
 
@@ -146,6 +149,58 @@ test "fix prints no layout if the block is too small" with scenarios {
   with_tool(() => {
     expect run_command("fix -", input: "block 4\n" + crowded)
       == CommandResult { exit_code: 1, stderr }
+  })
+}
+
+// Returns the first line of each hazard that the model finds.
+fn headlines(block: Layout) -> List<Text> {
+  torn = model.torn_reads(block)
+    .map(((value, reader)) => "Torn read: {reader} can get old and new bytes of {value} together.")
+  lost = model.lost_updates(block).map(((name, rewriter)) => {
+    slot = block.slots.first_where(slot => slot.name == name) else panic("the model names a slot")
+    "Lost update: {rewriter} can undo {block.participants[slot.writer].name}'s update to {name}."
+  })
+
+  (torn + lost).sorted()
+}
+
+// Returns how each line that lists a change should begin.
+fn changes(block: Layout, fixed: Layout) -> List<Text> {
+  var lines = List<Text>()
+  for id: SlotId, slot in fixed.slots {
+    if block.slots.get(Int(id)) is some(before) {
+      if before != slot {
+        lines.push("Move {slot.name} from {before.bytes} to {slot.bytes}.")
+      }
+    } else {
+      for value in fixed.values.filter(value => value.counters.has(id)) {
+        lines.push("Guard {value.name} with {slot.name} at {slot.bytes}")
+      }
+    }
+  }
+
+  lines
+}
+
+test "check prints the model's hazards, and fix prints a file without any and lists each change"
+    with scenarios {
+  set_time_limit(120s)
+  with_tool(() => {
+    for seed in 0..200 {
+      Sample { block, text } = samples.draw(seed)
+      checked = run_command("check -", input: text)
+      shown = checked.stdout.lines()
+        .filter(line => line.starts_with("Torn ") or line.starts_with("Lost "))
+      expect (seed, shown.map(line => "{line}").sorted()) == (seed, headlines(block))
+      expect checked.exit_code == if shown.is_empty() { 0 } else { 1 }
+
+      mended = run_command("fix -", input: text)
+      fixed = syntax.parse(mended.stdout)
+      expect mended.exit_code == 0 and headlines(fixed).is_empty()
+      listed = mended.stderr.lines()
+        .filter(line => line.starts_with("Move ") or line.starts_with("Guard "))
+      expect (seed, listed.map(line => "{line.cut(',').0}")) == (seed, changes(block, fixed))
+    }
   })
 }
 

@@ -53,6 +53,13 @@ test "a proposal fits a tight block, or names a size that's enough" {
   expect fitted > 50 and refused > 50
 }
 
+test "a layout of any scale gets a proposal that needs no more change" {
+  for seed in 0..1000 {
+    proposal = propose(samples.scaled(samples.draw(seed).block, 1 << (1 + seed % 20)))
+    expect propose(proposal) == proposal
+  }
+}
+
 test "nothing moves in a layout that has no hazard" {
   for seed in 0..2000 {
     block = samples.draw(seed).block
