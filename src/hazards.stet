@@ -160,8 +160,6 @@ fn torn_reads(block: Layout) -> List<Hazard> {
 
   var found = List<Hazard>()
   for id: ValueId, value in block.values {
-    invariant every at in 0..Int(id) { has_torn_reads_of(block, found, at) }
-
     parts = unguarded_parts(block, value)
     for count, reader in value.readers {
       invariant every at in 0..Int(id) { has_torn_reads_of(block, found, at) }
@@ -313,8 +311,6 @@ fn Losses.add_unit(edit self, block: Layout, ids: [SlotId], at: Size, unit: Span
   var first = at
   while first > 0 and block.slots[ids[first - 1]].bytes.end > unit.start { first -= 1 }
   for count, neighbor in ids[first..] {
-    invariant every pair in @reported { has_lost_update(@found, pair.0, Int(pair.1)) }
-    invariant every pair in old @reported { @reported.has(pair) }
     invariant every done in ids[..first + count] {
       @has_neighbor(block, rewriter, unit.start, done)
     }

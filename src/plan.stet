@@ -58,13 +58,9 @@ fn arrange(block: Layout, gathered: [Bundle]) -> Layout {
   for bundle in moving.sorted_by(
     bundle => (-writer(block, bundle.writer).width, bundle.writer, -bundle.alignment, -bundle.size)
   ) {
-    invariant rules.keeps_layout(block, proposal)
-
     Bundle { size, alignment, .. } = bundle
     base = room.allocate(Request { writer: writer(block, bundle.writer), size, alignment })
     for member in bundle.members {
-      invariant rules.keeps_layout(block, proposal)
-
       start = base + member.offset
       edit bytes = proposal.slots[member.slot].bytes
       bytes = Span { start, end: start + bytes.size() }
@@ -114,8 +110,6 @@ fn add_counters(edit block: Layout, edit room: Space) {
     if not rules.is_too_wide(block, value) and not hazards.can_tear(block, value) { continue }
     writers = block.writers(value)
     for id in writers {
-      invariant rules.keeps_layout(old block, block)
-
       if block.is_guarded(value, id) { continue }
       size = min(block.narrowest_access(value, id), largest_counter)
       start = room.allocate(Request { writer: writer(block, id), size, alignment: size })

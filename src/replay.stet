@@ -47,10 +47,7 @@ pub fn effects(block: Layout, steps: [Step], byte: Byte) -> List<Effect> {
 
   writer = block.slots[byte.slot].writer
   var is_new = false, last_read = Map<ParticipantId, Bool>(), found = List<Effect>()
-  for count, step in steps {
-    invariant found.size == count
-    invariant every at, effect in found { can_have(block, steps[at], byte, effect) }
-
+  for step in steps {
     was_new = is_new
     if step.action != :check and step.bytes.has(byte.address) {
       if step.action == :read {
@@ -123,10 +120,14 @@ fn tears_read(block: Layout, steps: [Step], torn: TornRead) -> Bool {
   stale_written = stale.find(:updated) else return false
   fresh_written = fresh.find(:updated) else return false
   fresh_read = fresh.find(:got_new) else return false
-  proof examples.only_time(steps, torn.reader, :read, torn.stale.address, stale_read)
-  proof examples.only_time(steps, stale_writer, :write, torn.stale.address, stale_written)
-  proof examples.only_time(steps, fresh_writer, :write, torn.fresh.address, fresh_written)
-  proof examples.only_time(steps, torn.reader, :read, torn.fresh.address, fresh_read)
+
+  // Nothing is accessed twice, so each of those is the only time that it happens.
+  proof {
+    examples.only_time(steps, torn.reader, :read, torn.stale.address, stale_read)
+    examples.only_time(steps, stale_writer, :write, torn.stale.address, stale_written)
+    examples.only_time(steps, fresh_writer, :write, torn.fresh.address, fresh_written)
+    examples.only_time(steps, torn.reader, :read, torn.fresh.address, fresh_read)
+  }
 
   // Two writers' bytes only disagree if the block never held that pair.
   stale_read < stale_written
@@ -171,8 +172,6 @@ fn ascending_runs(steps: [Step], who: ParticipantId, action: Action) -> List<Spa
 
   var runs = List<Span>(), end = 0
   for at, step in steps {
-    invariant examples.never_repeats(steps[..at], who, action)
-      and are_runs_of(runs, steps, who, action)
     invariant every done in steps[..at] {
       done.who != who or done.action != action or done.bytes.end <= end
     }

@@ -57,6 +57,8 @@ proof fn one_access_is_whole(
     (one, other) = (block.slots[a], block.slots[b])
     (first, second) = (parts[one.writer], parts[other.writer])
     in_one_unit(first, second, one.bytes, other.bytes, block.participants[reader].read_width)
+
+    // One writer's fields are all in its part, which takes one write.
     if one.writer == other.writer {
       in_one_unit(first, first, one.bytes, other.bytes, block.participants[one.writer].write_width)
     }
@@ -131,23 +133,7 @@ proof fn ends_are_enough(block: Layout, losses: Losses) {
         rules.is_out_of_reach(block, own, other)
       }
     }
-  } by {
-    prove losses.has_neighbor(block, own.writer, own.bytes.start, SlotId(at))
-    prove losses.has_neighbor(block, own.writer, own.bytes.end - 1, SlotId(at))
-    beyond_the_ends(block, own, other)
   }
-}
-
-proof fn beyond_the_ends(block: Layout, own: Slot, other: Slot) {
-  require Int(own.writer) < block.participants.size
-  require rules.are_disjoint(own.bytes, other.bytes)
-  require is_outside_unit(other.bytes, own.bytes.start, block.participants[own.writer].write_width)
-  require is_outside_unit(
-    other.bytes,
-    own.bytes.end - 1,
-    block.participants[own.writer].write_width,
-  )
-  claim rules.is_out_of_reach(block, own, other)
 }
 
 spec fn is_unit(bytes: Span, width: Width) -> Bool {
