@@ -37,8 +37,8 @@ pub spec fn shows_lost_update(block: Layout, steps: [Step], lost: LostUpdate) ->
     and victim.writer != lost.rewriter
     and unit.end - unit.start == block.participants[lost.rewriter].write_width
     and not rules.are_disjoint(own.bytes, unit)
-    and victim.bytes.has(lost.undone.address)
-    and unit.has(lost.undone.address)
+    and is_in(lost.undone.address, victim.bytes)
+    and is_in(lost.undone.address, unit)
     and (every byte in unit.start..unit.end { does(load, lost.rewriter, :read, byte) })
     and (every byte in victim.bytes.start..victim.bytes.end {
       does(update, victim.writer, :write, byte)
@@ -74,7 +74,7 @@ pub spec fn shows_torn_read(block: Layout, steps: [Step], torn: TornRead) -> Boo
 pub spec fn is_exposed(block: Layout, torn: TornRead, byte: Byte) -> Bool {
   Int(torn.value) < block.values.size
     and block.values[torn.value].fields.has(byte.slot)
-    and block.slots[byte.slot].bytes.has(byte.address)
+    and is_in(byte.address, block.slots[byte.slot].bytes)
     and rules.can_change(block, block.values[torn.value], torn.reader, byte.slot)
 }
 
@@ -136,8 +136,10 @@ pub spec fn time_of(steps: [Step], who: ParticipantId, action: Action, byte: Int
 }
 
 pub spec fn does(step: Step, who: ParticipantId, action: Action, byte: Int) -> Bool {
-  step.who == who and step.action == action and step.bytes.start <= byte < step.bytes.end
+  step.who == who and step.action == action and is_in(byte, step.bytes)
 }
+
+spec fn is_in(byte: Int, bytes: Span) -> Bool { bytes.start <= byte < bytes.end }
 
 pub proof fn only_time(steps: [Step], who: ParticipantId, action: Action, byte: Int, at: Int) {
   require never_repeats(steps, who, action)

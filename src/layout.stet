@@ -42,7 +42,12 @@ fn Layout.has_slot(self, id: SlotId) -> Bool {
 }
 
 // How many bytes the slots may take.
-pub fn Layout.capacity(self) -> Int { @block_size else max_bytes }
+pub fn Layout.capacity(self) -> Int {
+  // Other claims say "inside the block" with this.
+  claim if @block_size is some(size) { result == size }
+
+  @block_size else max_bytes
+}
 
 pub fn Layout.slots_by_offset(self) -> List<SlotId> {
   claim result.size == @slots.size and every id in result { Int(id) < @slots.size }
