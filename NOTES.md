@@ -27,7 +27,10 @@ SPEC.md is a brief. These are the choices that its owner is most likely to want 
 - A read of a group with several writers is torn if it gets a combination that the block never held.
 - A counter that takes several accesses isn't a hazard, since its lowest byte is enough to guard. It
   may then repeat as soon as that byte does.
-- An example leaves out accesses to the counters of other values.
+- An example leaves out accesses to the counters of other values. Where its reader "checks counters",
+  it keeps none of the other bytes in those units.
+- If a field of a guarded group is in another group too, the printed rules for counters say that
+  updates of either group have to be counted.
 - A group or lone field is too wide if a writer's part has more bytes than that writer's writes, or
   the whole has more than the reads of any reader but its only writer. It then gets a guard, even if
   `check` finds no hazard, as when nobody else reads it.

@@ -144,6 +144,29 @@ test "fix prints a layout that passes check, and says what it changed" with scen
   })
 }
 
+test "the use of a counter is spelled out for a field that's in two groups" with scenarios {
+  input = """
+    participant governor width 1
+    participant gauge width 1
+    field x at 0 size 1 writer governor
+    field y at 1 size 2 writer governor
+    field z at 3 size 1 writer governor
+    group left fields x y
+    group right fields y z
+
+    """
+
+  warning = "A counter also has to count updates of any other group that shares a field\n"
+  with_tool(() => {
+    fixed = run_command("fix -", input: input)
+    expect fixed.stderr.contains(warning)
+    checked = run_command("check -", input: fixed.stdout)
+    expect checked.exit_code == 0 and checked.stdout.contains(warning)
+    apart = run_command("fix -", input: input.replace("fields y z", "fields z"))
+    expect apart.stderr.contains("Guard left") and not apart.stderr.contains(warning)
+  })
+}
+
 test "fix prints no layout if the block is too small" with scenarios {
   stderr = "torn: the smallest safe layout found takes 8 bytes, but the block has 4\n"
   with_tool(() => {

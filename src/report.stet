@@ -1,7 +1,7 @@
 // Words the results for an engineer.
 import unicode
 import ./examples
-import ./layout { Layout }
+import ./layout { Layout, SlotId }
 import ./replay { Byte, Hazard, LostUpdate, Step, TornRead }
 import ./rules
 
@@ -14,12 +14,32 @@ pub fn describe_hazard(block: Layout, hazard: Hazard) -> Text {
   }
 }
 
-const protocol = """
+const counter_use = """
   A writer adds 1 to its counter before an update, and 1 after it. A reader reads
   the counters, the fields and the counters again, and starts over unless each
   counter was even and unchanged. It has to finish before a counter can repeat.
 
   """
+
+const shared_field_use = """
+  A counter also has to count updates of any other group that shares a field
+  with what it guards.
+
+  """
+
+// Says what the controllers have to do for the counters to work.
+fn protocol(block: Layout) -> Text {
+  var group_count = SideTable<SlotId, Int>.filled(block.slots, 0)
+  for value in block.values {
+    for id in value.fields { group_count[id] += 1 }
+  }
+
+  guards_shared_field = block.values.any(
+    value => not value.counters.is_empty() and value.fields.any(id => group_count[id] > 1)
+  )
+
+  if guards_shared_field { counter_use + shared_field_use } else { counter_use }
+}
 
 pub fn verdict(block: Layout, hazards: [Hazard]) -> Text {
   proved require block.has_valid_ids() and hazards.is_empty() == rules.has_no_hazard(block)
@@ -30,7 +50,7 @@ pub fn verdict(block: Layout, hazards: [Hazard]) -> Text {
   }
 
   if block.values.all(value => value.counters.is_empty()) { return "No hazards.\n" }
-  "No hazards, if the counters are used as follows.\n{protocol}"
+  "No hazards, if the counters are used as follows.\n{protocol(block)}"
 }
 
 pub fn describe_changes(block: Layout, proposal: Layout) -> Text {
@@ -54,7 +74,7 @@ pub fn describe_changes(block: Layout, proposal: Layout) -> Text {
   }
 
   if text.is_empty() { return "Nothing needs to change.\n" }
-  if proposal.slots.size > block.slots.size { text.add(protocol) }
+  if proposal.slots.size > block.slots.size { text.add(protocol(proposal)) }
   text + "The new layout takes {proposal.used_size().with_noun("byte")}.\n"
 }
 
