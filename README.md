@@ -50,22 +50,40 @@ Statements go one to a line, in any order, and `#` starts a comment. Numbers are
 - A read finishes before a counter repeats. `fix` says how many updates that takes for each new one.
 
 ## How sure it is
+The proofs start from the layout as it was read, and end where text is put together. src/rules.stet
+and src/examples.stet state what they mean by a hazard and by an example. They don't rule out that the
+program stops with an error.
+
+**Proved,** for every layout:
+- No hazard is missed. `check` finds each value that a reader can get torn, and each field or counter
+  whose update another participant can undo. That a counter keeps its writer's fields from being torn
+  is taken as given here, and only tested.
+- `check`'s verdict is "No hazards", and its exit code 0, exactly if there's none.
+- A proposal keeps the block's size, the participants, every field and counter with its name, size and
+  writer, and every group with its fields, readers and counters.
+- A file whose fields or counters overlap is refused.
+
 **Checked on every run,** before anything is printed. It's proved that no result skips these checks,
-and a result that failed one would stop the program.
-- Each hazard's accesses are replayed, and do the harm that's reported. The replay is only tested.
+and that they let no bad one through. A result that failed one would stop the program.
+- Each hazard's accesses are ones that the participants can make, and do the harm that's reported. In
+  a torn read, the reader reads the whole value once, and each writer makes one whole update. In a
+  lost update, the rewriter has something of its own to change in the unit.
 - A proposal never has different writers' fields or counters in a unit that either rewrites whole.
 - In a proposal, a group or field too wide for a single access has a counter for each of its writers.
+- A proposal has no hazard.
 - A proposal's fields and counters don't overlap, and end inside the block.
 
-For the last three, it's also proved that the check lets no bad layout through. A proposal is searched
-for hazards on every run too, with no proof about that search.
-
-**Only tested,** mostly on thousands of small generated layouts:
-- `check` reports exactly the hazards of a separate model that tries every order of accesses, with
-  one update for each writer. That model finds none in the proposals.
-- A proposal keeps every field, size, writer and group. Given room, it moves nothing in a layout that
-  has no hazard.
-- Reading the file, wording the report, and writing the proposal back out.
+**Only tested,** mostly on 200 to 10,000 generated layouts of up to four participants, six fields and
+32-byte widths:
+- Counters work. `check` reports exactly the hazards of a separate model that tries every order of
+  accesses, with up to three updates, of any groups, during a read. That model finds none in the
+  proposals. Its counters never repeat.
+- The checks above pass, and `fix` finds a layout if it has room. Given room, it moves nothing in a
+  layout that has no hazard.
+- The file is read as it was meant, and the file that `fix` prints reads back as its proposal.
+- Each hazard is printed once. The printed examples, with their looks at counters, are followed line
+  by line on a separate memory, and do what they say.
+- `fix` lists each change that it makes.
 
 With 100,000 fields and 8 participants, either command takes under a second and about 100 MB. With 64
 participants and 101 different field sizes, `fix` takes about 5 seconds.
