@@ -31,3 +31,13 @@ test "the word after the offset stays in its column" {
   expect with_new_offset("field x at 5 size", moved) == "field x at 12 size"
   expect with_new_offset("field x at 5\tsize", moved) == "field x at 12\tsize"
 }
+
+test "a field on the first line moves, though the file has two byte-order marks" {
+  before = "\u{feff}\u{feff}field tripped at 1 size 1 writer relay\n" + """
+    field mode at 0 size 1 writer governor
+    participant governor width 4
+    participant relay width 1
+    """
+
+  expect fixed(before) == before.replace("at 1", "at 4")
+}
