@@ -1,6 +1,7 @@
 // Writes a proposal as an edit of the engineer's own file, so that its comments and order survive.
 import ./layout { Layout, Slot }
 import ./rules
+import ./syntax
 
 const blank = ascii_set(" \t\r\u{c}")
 
@@ -11,6 +12,9 @@ pub fn apply(text: Str, block: Layout, proposal: Layout) -> Text {
   proved require rules.has_no_hazard(proposal) and rules.wide_values_are_guarded(proposal)
   proved require rules.slots_are_apart(proposal)
   proved require every slot in proposal.slots { slot.bytes.end <= block.capacity() }
+
+  // The engineer gets the file and not the proposal, so those rules have to reach the file.
+  claim syntax.describes(result, proposal)
 
   var moved = Map<Text, Int>()
   for at, slot in block.slots {

@@ -1,3 +1,4 @@
+import random
 import ./plan
 import ./samples
 import ./syntax
@@ -12,6 +13,34 @@ test "the new file reads back as the proposal" {
     text = samples.draw(seed).text
     expect syntax.parse(fixed(text)) == plan.propose(syntax.parse(text))
   }
+}
+
+const invisible: List<Str> = [
+  "\u{feff}",
+  " ",
+  "\t",
+  "\n",
+  "\r",
+  "\u{b}",
+  "\u{c}",
+  "\u{85}",
+  "\u{a0}",
+  "\u{200b}",
+  "\u{2028}",
+]
+
+test "a file with invisible characters is refused, or the new one reads back as the proposal" {
+  var accepted = 0
+  for seed in 0..5000 {
+    var rng = random.new(seed), text = samples.draw(seed).text
+    at = [0, text.size, rng.below(text.size)][rng.below(3)]
+    text.insert(at, invisible[rng.below(invisible.size)].repeat(rng.between(1, 3)))
+    block = syntax.parse(text) catch _ { continue }
+    expect (seed, syntax.parse(fixed(text))) == (seed, plan.propose(block))
+    accepted += 1
+  }
+
+  expect accepted > 1000
 }
 
 test "only the offset changes, and it keeps its base" {

@@ -43,6 +43,12 @@ pub fn parse(text: Str) -> Layout {
   take reader.layout
 }
 
+// Whether the text is a valid file, and is read as exactly this layout.
+pub fn describes(text: Str, block: Layout) -> Bool {
+  found = parse(text) catch _ { return false }
+  found == block
+}
+
 fn split_statements(text: Str) -> List<Statement> {
   var statements = List<Statement>()
   for at, line in text.trim_prefix("\u{feff}").lines() {
