@@ -72,6 +72,7 @@ and that they let no bad one through. A result that failed one would stop the pr
 - In a proposal, a group or field too wide for a single access has a counter for each of its writers.
 - A proposal has no hazard.
 - A proposal's fields and counters don't overlap, and end inside the block.
+- The file that `fix` prints reads back as that proposal.
 
 **Only tested,** mostly on 200 to 10,000 generated layouts of up to four participants, six fields and
 32-byte widths:
@@ -80,7 +81,7 @@ and that they let no bad one through. A result that failed one would stop the pr
   proposals. Its counters never repeat.
 - The checks above pass, and `fix` finds a layout if it has room. Given room, it moves nothing in a
   layout that has no hazard.
-- The file is read as it was meant, and the file that `fix` prints reads back as its proposal.
+- The file is read as it was meant.
 - Each hazard is printed once. The printed examples, with their looks at counters, are followed line
   by line on a separate memory, and do what they say.
 - `fix` lists each change that it makes.

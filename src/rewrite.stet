@@ -22,8 +22,9 @@ pub fn apply(text: Str, block: Layout, proposal: Layout) -> Text {
     if start != slot.bytes.start { moved[slot.name] = start }
   }
 
-  var output = ""
-  for line in text.split_inclusive('\n') { output.add(with_new_offset(line, moved)) }
+  (marks, body) = syntax.cut_byte_order_marks(text)
+  var output: Text = marks
+  for line in body.split_inclusive('\n') { output.add(with_new_offset(line, moved)) }
 
   newline = if text.contains("\r\n") { "\r\n" } else { "\n" }
   for value in proposal.values {
@@ -34,16 +35,17 @@ pub fn apply(text: Str, block: Layout, proposal: Layout) -> Text {
     }
   }
 
+  if not syntax.describes(output, proposal) { panic("the new file isn't read as the proposal") }
   output
 }
 
 fn with_new_offset(line: Str, moved: Map<Text, Int>) -> Text {
-  words = line.trim_prefix("\u{feff}").words().list()
+  words = line.words().list()
   ["field" | "counter", name, "at", offset, ..] = words else return line
   start = moved.get(name) else return line
   digits: Text = if offset.starts_with("0x") { "0x{start.hex(offset.size - 2)}" } else { "{start}" }
 
-  var at = line.size - line.trim_prefix("\u{feff}").size
+  var at = 0
   for word in words[..3] { at = line.skip(at, blank) + word.size }
   at = line.skip(at, blank)
 

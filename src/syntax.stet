@@ -49,9 +49,17 @@ pub fn describes(text: Str, block: Layout) -> Bool {
   found == block
 }
 
+// Returns the marks that a file begins with, and the rest. Each tool that saved it may have added
+// one.
+pub fn cut_byte_order_marks(text: Str) -> (Str, Str) {
+  var body = text
+  while body.strip_prefix("\u{feff}") is some(rest) { body = rest }
+  (text[..text.size - body.size], body)
+}
+
 fn split_statements(text: Str) -> List<Statement> {
   var statements = List<Statement>()
-  for at, line in text.trim_prefix("\u{feff}").lines() {
+  for at, line in cut_byte_order_marks(text).1.lines() {
     words = line.cut('#').0.words().list()
     keyword = words.first() else continue
     kind = Kind.from_name(keyword) else fail Mistake {
