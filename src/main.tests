@@ -175,6 +175,14 @@ test "fix prints no layout if the block is too small" with scenarios {
   })
 }
 
+test "check doesn't pass the output of a fix that failed" with scenarios {
+  with_tool(() => {
+    failed = run_command("fix -", input: "block 4\n" + crowded)
+    expect run_command("check -", input: failed.stdout)
+      == CommandResult { exit_code: 2, stderr: "torn: -: the file lists no fields\n" }
+  })
+}
+
 // Returns the first line of each hazard that the model finds.
 fn headlines(block: Layout) -> List<Text> {
   torn = model.torn_reads(block)
