@@ -25,8 +25,11 @@ fn complain(exit_code: u8, message: Str) -> u8 {
   io.report(exit_code, "torn: {system.unquoted_line(message)}")
 }
 
+// Every rule holds of an empty layout, so a verdict on one would only hide that the file was lost.
+spec fn has_fields(block: Layout) -> Bool { block.slots.size > 0 }
+
 fn check(block: Layout) -> u8 {
-  proved require rules.slots_are_apart(block)
+  proved require rules.slots_are_apart(block) and has_fields(block)
   claim if succeeds {
     result == if rules.has_no_hazard(block) { 0 } else { unsafe_layout }
   }
@@ -42,6 +45,8 @@ fn check(block: Layout) -> u8 {
 
 // The new layout goes to standard output, and the list of changes to standard error.
 fn fix(text: Str, block: Layout) -> u8 {
+  proved require has_fields(block)
+
   proposal = plan.propose(block) catch e {
     return complain(
       unsafe_layout,
