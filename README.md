@@ -29,7 +29,7 @@ redirect it to the file that it reads. Both commands take `-` for standard input
 
 ## The layout file
 Statements go one to a line, in any order, and `#` starts a comment. Numbers are in bytes, up to
-2^32, in decimal or with `0x`.
+2^32, in decimal or with `0x`. A file has to list at least one field.
 
 | Statement | Meaning |
 |-|-|

@@ -71,6 +71,10 @@ fn main() -> u8 {
     return complain(bad_input, "{file.text()}:{e.line}: {e.message}")
   }
 
+  if block.slots.is_empty() {
+    return complain(bad_input, "{file.text()}: the file lists no fields")
+  }
+
   match command {
     :check(_) => check(block)
     :fix(_) => fix(text, block)

@@ -183,6 +183,16 @@ test "check doesn't pass the output of a fix that failed" with scenarios {
   })
 }
 
+test "either command refuses a file that ends before its first field" with scenarios {
+  input = each("", "# status\n", "block 4\nparticipant governor width 4\n")
+  with_tool(() => {
+    for command in ["check -", "fix -"] {
+      expect run_command(command, input: input)
+        == CommandResult { exit_code: 2, stderr: "torn: -: the file lists no fields\n" }
+    }
+  })
+}
+
 // Returns the first line of each hazard that the model finds.
 fn headlines(block: Layout) -> List<Text> {
   torn = model.torn_reads(block)
