@@ -193,6 +193,19 @@ test "either command refuses a file that ends before its first field" with scena
   })
 }
 
+test "a comment that ends with a lone CR doesn't hide the field after it" with scenarios {
+  input = """
+    participant governor width 4
+    participant relay width 1
+    field mode at 0 size 1 writer governor  # 0 when stopped\rfield tripped at 1 size 1 writer relay
+    """
+
+  with_tool(() => {
+    expect run_command("check -", input: input)
+      == CommandResult { exit_code: 2, stderr: "torn: -:3: a line has to end with LF or CR LF\n" }
+  })
+}
+
 // Returns the first line of each hazard that the model finds.
 fn headlines(block: Layout) -> List<Text> {
   torn = model.torn_reads(block)
