@@ -1,3 +1,4 @@
+import random
 import ./samples
 
 const start = "participant a width 4\nparticipant b read 2 write 1\nfield x at 0 size 2 writer a\n"
@@ -36,6 +37,37 @@ test "reads each drawn file as the layout that it was written from" {
   for seed in 0..2000 {
     sample = samples.draw(seed)
     expect (seed, parse(sample.text)) == (seed, sample.block)
+  }
+}
+
+// Unicode lists these as the ways to end a line.
+const line_endings: List<Str> = [
+  "\n",
+  "\r\n",
+  "\r",
+  "\u{b}",
+  "\u{c}",
+  "\u{85}",
+  "\u{2028}",
+  "\u{2029}",
+]
+
+test "however one of its lines ends, a file is read in full or refused" {
+  for seed in 0..2000 {
+    var rng = random.new(seed), text = ""
+    sample = samples.draw(seed)
+    lines = sample.text.lines()
+    (odd_line, ending) = (rng.below(lines.size), line_endings[rng.below(line_endings.size)])
+    for at, line in lines {
+      text.add(line + if at == odd_line { ending } else { "\n" })
+    }
+
+    block = parse(text) catch _ {
+      expect not ending.ends_with("\n")
+      continue
+    }
+
+    expect (seed, block) == (seed, sample.block)
   }
 }
 
