@@ -28,8 +28,8 @@ redirect it to the file that it reads. Both commands take `-` for standard input
 | 3 | The output couldn't be written |
 
 ## The layout file
-Statements go one to a line, in any order, and `#` starts a comment. Numbers are in bytes, up to
-2^32, in decimal or with `0x`. A file has to list at least one field.
+Statements go one to a line, in any order, and `#` starts a comment. Lines end with LF or CR LF.
+Numbers are in bytes, up to 2^32, in decimal or with `0x`. A file has to list at least one field.
 
 | Statement | Meaning |
 |-|-|

@@ -60,6 +60,11 @@ pub fn cut_byte_order_marks(text: Str) -> (Str, Str) {
 fn split_statements(text: Str) -> List<Statement> {
   var statements = List<Statement>()
   for at, line in cut_byte_order_marks(text).1.lines() {
+    // An editor may show two lines here, and a comment in the first would hide the second.
+    if line.trim().chars.any(is_line_break) {
+      fail Mistake { line: at + 1, message: "a line has to end with LF or CR LF" }
+    }
+
     words = line.cut('#').0.words().list()
     keyword = words.first() else continue
     kind = Kind.from_name(keyword) else fail Mistake {
@@ -72,6 +77,8 @@ fn split_statements(text: Str) -> List<Statement> {
 
   statements
 }
+
+fn is_line_break(c: Char) -> Bool { c is '\n'..='\r' | '\u{85}' | '\u{2028}' | '\u{2029}' }
 
 fn Statement.mistake(self, take message: Text) -> Mistake { Mistake { line: @line, message } }
 
