@@ -9,7 +9,16 @@ SPEC.md is a brief. These are the choices that its owner is most likely to want 
 - **Can a controller make a narrower write when it needs to?** It's taken to have one width for reads
   and one for writes, each a power of two, and to make only aligned accesses.
 - **How long can a reader stall?** A counter repeats in the end: after 128 updates, if it has one
-  byte. A read is taken to finish sooner than that, so a repeat isn't reported as a hazard.
+  byte. A read is taken to finish sooner than that, so a repeat isn't reported as a hazard. If a
+  reader reads a byte at a time, `fix` gives even a 4,096-byte field a one-byte counter.
+- **Should `check` warn of a counter that takes several accesses?** It doesn't, since the lowest byte
+  is enough to guard. But such a counter may seem to repeat after 128 updates, whatever its size.
+- **Are the bytes that no field names free?** They're taken to be, so `fix` may put a field or a
+  counter in a reserved gap. There's no way to say that a field mustn't move.
+- **Does reading a group make you a reader of those that overlap it?** No. With the groups `x y` and
+  `y z`, someone who's listed as a reader of `x` alone is checked for the first and not the second.
+- **Must `fix` find a layout whenever one fits?** Its search isn't exhaustive, so it may refuse a
+  tight block that a person could pack.
 
 ## Rules that must always hold
 1. Every hazard that I'm shown comes with a sequence of accesses that reproduces it.
@@ -25,8 +34,6 @@ SPEC.md is a brief. These are the choices that its owner is most likely to want 
   counter and each participant that can undo it.
 - A participant never races with itself.
 - A read of a group with several writers is torn if it gets a combination that the block never held.
-- A counter that takes several accesses isn't a hazard, since its lowest byte is enough to guard. It
-  may then repeat as soon as that byte does.
 - An example leaves out accesses to the counters of other values. Where its reader "checks counters",
   it keeps none of the other bytes in those units.
 - If a field of a guarded group is in another group too, the printed rules for counters say that
@@ -39,8 +46,11 @@ SPEC.md is a brief. These are the choices that its owner is most likely to want 
   each of them, and isn't moved together.
 - Of two writers in one unit, the one at the lower offset stays. What moves goes to the lowest free
   bytes that suit it, at its natural alignment.
-- If that doesn't fit the block, `fix` packs everything anew. Neither search is exhaustive, so it may
-  refuse a block that some layout would fit.
-- A new counter is as wide as the narrowest access to its value, up to 4 bytes. `fix` never removes one.
+- If that doesn't fit the block, `fix` packs everything anew.
+- A new counter is as wide as its writer's writes or the narrowest reads of its value, whichever is
+  less, up to 4 bytes. `fix` never removes one.
 - Fields that overlap, and a block that isn't a whole number of every participant's units, are
   mistakes in the file.
+- A file has no end marker, so one that's cut short after its first field may be read as a smaller
+  layout.
+- `fix` still exits with 0 if its list of changes can't be written to standard error.
