@@ -48,11 +48,12 @@ Numbers are in bytes, up to 2^32, in decimal or with `0x`. A file has to list at
   of another group, and 1 afterward. A reader reads the counters, the fields and the counters again,
   and starts over unless each counter was even and unchanged.
 - A read finishes before a counter repeats. `fix` says how many updates that takes for each new one.
+  A counter that takes several accesses may seem to repeat after 128 updates, whatever its size.
 
 ## How sure it is
-The proofs start from the layout as it was read, and end where text is put together. src/rules.stet
-and src/examples.stet state what they mean by a hazard and by an example. They don't rule out that the
-program stops with an error.
+The proofs start from the layout as it was read, and don't cover the wording of examples or changes.
+src/rules.stet and src/examples.stet state what they mean by a hazard and by an example. They don't
+rule out that the program stops with an error.
 
 **Proved,** for every layout:
 - No hazard is missed. `check` finds each value that a reader can get torn, and each field or counter
@@ -78,13 +79,13 @@ and that they let no bad one through. A result that failed one would stop the pr
 32-byte widths:
 - Counters work. `check` reports exactly the hazards of a separate model that tries every order of
   accesses, with up to three updates, of any groups, during a read. That model finds none in the
-  proposals. Its counters never repeat.
-- The checks above pass, and `fix` finds a layout if it has room. Given room, it moves nothing in a
-  layout that has no hazard.
+  proposals. It takes a counter to be one byte that never repeats.
+- The checks above pass. Without a `block` line, `fix` finds a layout, and moves nothing in one that
+  has no hazard. With one, it may refuse a tight block that some layout would fit.
 - The file is read as it was meant.
 - Each hazard is printed once. The printed examples, with their looks at counters, are followed line
   by line on a separate memory, and do what they say.
 - `fix` lists each change that it makes.
 
-With 100,000 fields and 8 participants, either command takes under a second and about 100 MB. With 64
+With 100,000 fields and 8 participants, either command takes up to 3 seconds and 250 MB. With 64
 participants and 101 different field sizes, `fix` takes about 5 seconds.
