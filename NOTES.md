@@ -1,24 +1,7 @@
 # Notes
 
 ## Open questions
-SPEC.md is a brief. These are the choices that its owner is most likely to want changed.
-
-- **Can a field have two writers?** It's taken to have one, since no offset or counter stops two
-  writers from replacing each other's values. A group may have fields of several writers.
-- **Can fields be single bits?** No. The brief speaks of bytes, so list a byte of flags as one field.
-- **Can a controller make a narrower write when it needs to?** It's taken to have one width for reads
-  and one for writes, each a power of two, and to make only aligned accesses.
-- **How long can a reader stall?** A counter repeats in the end: after 128 updates, if it has one
-  byte. A read is taken to finish sooner than that, so a repeat isn't reported as a hazard. If a
-  reader reads a byte at a time, `fix` gives even a 4,096-byte field a one-byte counter.
-- **Should `check` warn of a counter that takes several accesses?** It doesn't, since the lowest byte
-  is enough to guard. But such a counter may seem to repeat after 128 updates, whatever its size.
-- **Are the bytes that no field names free?** They're taken to be, so `fix` may put a field or a
-  counter in a reserved gap. There's no way to say that a field mustn't move.
-- **Does reading a group make you a reader of those that overlap it?** No. With the groups `x y` and
-  `y z`, someone who's listed as a reader of `x` alone is checked for the first and not the second.
-- **Must `fix` find a layout whenever one fits?** Its search isn't exhaustive, so it may refuse a
-  tight block that a person could pack.
+None.
 
 ## Rules that must always hold
 1. Every hazard that I'm shown comes with a sequence of accesses that reproduces it.
@@ -28,8 +11,24 @@ SPEC.md is a brief. These are the choices that its owner is most likely to want 
 5. A proposed layout has no hazard of its own.
 6. A proposal keeps all of my fields, with their sizes and writers, apart from each other and inside
    the block.
+7. A limit that I'm shown is never too high: if fewer updates than that overlap a read, the counter
+   doesn't let a torn value through.
+8. A counter that `fix` adds takes a single access, for its writer and for each of its readers.
 
 ## Other rules
+- A field has one writer, though a group may have fields of several. Fields are whole bytes, so a
+  byte of flags is listed as one field.
+- A controller has one width for reads and one for writes, and never makes a narrower access.
+- Reading a group doesn't make you a reader of those that overlap it. With the groups `x y` and
+  `y z`, someone who's listed as a reader of `x` alone is checked for the first and not the second,
+  and has no effect on the limit of a counter that guards only the second.
+- A counter is cut into pieces at the edges of its writer's write units, and of the read units of
+  each other participant that reads anything that it guards. If the shortest piece has n bytes, its
+  limit is 2^(8n-1) updates. If n is over 4, that's written "more than 2,147,483,648".
+- When `check` finds no hazard, it ends with each counter's limit, in the file's order, and says
+  which counters are in several pieces. When `fix` prints a layout, it ends its standard error with
+  the same lines for just the counters that are in several pieces there, even if nothing changed.
+- A repeat is no hazard, so a low limit changes no exit code and no proposal.
 - A torn read is reported once for each value and reader, and a lost update once for each field or
   counter and each participant that can undo it.
 - A participant never races with itself.
@@ -46,9 +45,13 @@ SPEC.md is a brief. These are the choices that its owner is most likely to want 
   each of them, and isn't moved together.
 - Of two writers in one unit, the one at the lower offset stays. What moves goes to the lowest free
   bytes that suit it, at its natural alignment.
-- If that doesn't fit the block, `fix` packs everything anew.
+- If that doesn't fit the block, `fix` packs everything anew. Its search isn't exhaustive, so it may
+  refuse a tight block that a person could pack.
+- Bytes that no field names are free, so `fix` may put a field or a counter in a reserved gap.
+  There's no way to say that a field mustn't move.
 - A new counter is as wide as its writer's writes or the narrowest reads of its value, whichever is
-  less, up to 4 bytes. `fix` never removes one.
+  less, up to 4 bytes. So with a byte-wide reader, even a 4,096-byte field gets a one-byte counter.
+  `fix` never removes one.
 - Fields that overlap, and a block that isn't a whole number of every participant's units, are
   mistakes in the file.
 - A file has no end marker, so one that's cut short after its first field may be read as a smaller
