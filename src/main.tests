@@ -144,6 +144,46 @@ test "fix prints a layout that passes check, and says what it changed" with scen
   })
 }
 
+test "fix leaves a gap before a new counter, so that it's in one unit" with scenarios {
+  input = """
+    participant governor width 4
+    participant scada width 4
+    field energy at 0 size 8 writer governor
+    field mode at 8 size 1 writer governor
+
+    """
+
+  with_tool(() => {
+    fixed = run_command("fix -", input: input)
+    expect fixed.exit_code == 0 and fixed.stderr.contains("energy_seq at bytes 12-15,")
+    expect fixed.stdout == input + "counter energy_seq at 12 size 4 writer governor guards energy\n"
+  })
+}
+
+test "fix says how many updates a new counter of each size lasts" with scenarios {
+  (width, size, bytes, limit) = each(
+    (1, 1, "byte 16", "128"),
+    (2, 2, "bytes 16-17", "32,768"),
+    (4, 4, "bytes 16-19", "2,147,483,648"),
+    (8, 4, "bytes 16-19", "2,147,483,648"),
+  )
+
+  input = """
+    participant plc width 8
+    participant historian width {width}
+    field totals at 0 size 16 writer plc
+
+    """
+
+  with_tool(() => {
+    fixed = run_command("fix -", input: input)
+    expect fixed.exit_code == 0
+    expect fixed.stdout == input + "counter totals_seq at 16 size {size} writer plc guards totals\n"
+    expect fixed.stderr.lines()[0]
+      == "Guard totals with totals_seq at {bytes}, which repeats after {limit} updates."
+  })
+}
+
 test "the use of a counter is spelled out for a field that's in two groups" with scenarios {
   input = """
     participant governor width 1
@@ -190,6 +230,21 @@ test "either command refuses a file that ends before its first field" with scena
       expect run_command(command, input: input)
         == CommandResult { exit_code: 2, stderr: "torn: -: the file lists no fields\n" }
     }
+  })
+}
+
+test "check refuses a block that a participant's read would run past" with scenarios {
+  input = """
+    block 12
+    participant scada read 8 write 4
+    participant governor width 4
+    field speed at 8 size 4 writer governor
+
+    """
+
+  stderr = "torn: -:2: the block isn't a whole number of scada's 8-byte units\n"
+  with_tool(() => {
+    expect run_command("check -", input: input) == CommandResult { exit_code: 2, stderr }
   })
 }
 

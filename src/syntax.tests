@@ -113,6 +113,18 @@ test "refuses statements that contradict each other" {
     == "5: x is in a group, so guard the group"
 }
 
+test "accepts a block exactly if it's a whole number of both read units and write units" {
+  (reads, writes) = (each(1, 2, 4, 8), each(1, 2, 4, 8))
+  for size in 1..=24 {
+    text = "block {size}\nparticipant a read {reads} write {writes}"
+    if size % reads == 0 and size % writes == 0 {
+      expect parse(text).block_size == size
+    } else {
+      expect parse(text) fails Mistake { line: 2, .. }
+    }
+  }
+}
+
 test "refuses a name that isn't declared" {
   expect mistake_in("field y at 2 size 1 writer c") == "4: there's no participant c"
   expect mistake_in("field y at 2 size 1 writer a readers c") == "4: there's no participant c"
