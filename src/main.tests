@@ -207,6 +207,120 @@ test "the use of a counter is spelled out for a field that's in two groups" with
   })
 }
 
+const safe_with_counters = """
+  No hazards, if the counters are used as follows.
+  A writer adds 1 to its counter before an update, and 1 after it. A reader reads
+  the counters, the fields and the counters again, and starts over unless each
+  counter was even and unchanged. It has to finish before a counter can repeat.
+
+  """
+
+const split_counter = """
+  participant governor width 4
+  participant relay width 1
+  field energy at 0 size 8 writer governor
+  counter energy_seq at 8 size 4 writer governor guards energy
+
+  """
+
+test "check warns of a counter that's read a byte at a time" with scenarios {
+  stdout = safe_with_counters
+    + "energy_seq takes several accesses, so it may seem to repeat after 128 updates.\n"
+  with_tool(() => {
+    expect run_command("check -", input: split_counter) == CommandResult { stdout }
+  })
+}
+
+test "check ends with each counter's limit, in the file's order" with scenarios {
+  input = """
+    participant plc width 8
+    participant historian width 8
+    participant governor width 4
+    participant scada width 2
+    participant relay width 1
+    field energy at 0 size 16 writer plc readers historian
+    field head at 16 size 8 writer plc readers scada
+    field flow at 24 size 8 writer plc readers governor
+    field power at 32 size 8 writer plc readers governor
+    counter power_seq at 57 size 4 writer plc guards power
+    counter energy_seq at 40 size 8 writer plc guards energy
+    counter head_seq at 48 size 4 writer plc guards head
+    counter flow_seq at 52 size 3 writer plc guards flow
+
+    """
+
+  limits = """
+    power_seq takes several accesses, so it may seem to repeat after 128 updates.
+    energy_seq repeats after more than 2,147,483,648 updates.
+    head_seq takes several accesses, so it may seem to repeat after 32,768 updates.
+    flow_seq repeats after 8,388,608 updates.
+
+    """
+
+  with_tool(() => {
+    expect run_command("check -", input: input)
+      == CommandResult { stdout: safe_with_counters + limits }
+  })
+}
+
+test "a counter is cut by its writer's writes, and by the other readers of all that it guards"
+    with scenarios {
+  input = """
+    participant gauge read 4 write 2
+    participant plc read 1 write 4
+    participant governor width 4
+    participant relay width 1
+    field level at 0 size 4 writer gauge readers governor
+    field flow at 4 size 8 writer plc readers governor
+    field head at 12 size 8 writer plc readers governor
+    field trip_limit at 20 size 4 writer plc readers relay
+    field energy at 24 size 8 writer plc readers plc governor
+    counter level_seq at 32 size 4 writer gauge guards level
+    counter both_seq at 36 size 2 writer plc guards head trip_limit
+    counter flow_seq at 38 size 2 writer plc guards flow energy
+
+    """
+
+  limits = """
+    level_seq takes several accesses, so it may seem to repeat after 32,768 updates.
+    both_seq takes several accesses, so it may seem to repeat after 128 updates.
+    flow_seq repeats after 32,768 updates.
+
+    """
+
+  with_tool(() => {
+    expect run_command("check -", input: input)
+      == CommandResult { stdout: safe_with_counters + limits }
+  })
+}
+
+test "check gives no limits if it finds a hazard" with scenarios {
+  input = """
+    participant governor width 4
+    participant relay width 1
+    field energy at 0 size 8 writer governor
+    counter energy_seq at 8 size 2 writer governor guards energy
+    field trip at 10 size 1 writer relay
+
+    """
+
+  stdout = """
+    Lost update: governor can undo relay's update to trip.
+      It rewrites 4 bytes at a time to change energy_seq.
+                                              byte 10 (trip)
+        1.  governor  reads bytes 8-11        gets old
+        2.  relay     writes byte 10          now new
+        3.  governor  writes back bytes 8-11  old again
+
+    1 hazard. Run `torn fix` for a proposal.
+
+    """
+
+  with_tool(() => {
+    expect run_command("check -", input: input) == CommandResult { exit_code: 1, stdout }
+  })
+}
+
 test "fix prints no layout if the block is too small" with scenarios {
   stderr = "torn: the smallest safe layout found takes 8 bytes, but the block has 4\n"
   with_tool(() => {
@@ -273,6 +387,15 @@ fn headlines(block: Layout) -> List<Text> {
   (torn + lost).sorted()
 }
 
+// Returns the line for each of the model's counters.
+fn limit_lines(block: Layout) -> List<Text> {
+  model.counter_pieces(block).map((name, pieces) => {
+    limit = model.limit(pieces)
+    if pieces.size == 1 { return "{name} repeats after {limit} updates.\n" }
+    "{name} takes several accesses, so it may seem to repeat after {limit} updates.\n"
+  })
+}
+
 // Returns how each line that lists a change should begin.
 fn changes(block: Layout, fixed: Layout) -> List<Text> {
   var lines = List<Text>()
@@ -309,6 +432,10 @@ test "check prints the model's hazards, and fix prints a file without any and li
       listed = mended.stderr.lines()
         .filter(line => line.starts_with("Move ") or line.starts_with("Guard "))
       expect (seed, listed.map(line => "{line.cut(',').0}")) == (seed, changes(block, fixed))
+
+      rechecked = run_command("check -", input: mended.stdout).stdout
+      expect rechecked.ends_with(limit_lines(fixed).join(""))
+      expect rechecked.count(" updates.") == limit_lines(fixed).size
     }
   })
 }

@@ -44,6 +44,35 @@ fn can_undo(own: [Int], width: Int, other: [Int]) -> Bool {
   false
 }
 
+// Gives the size of each piece of each counter, in the file's order.
+pub fn counter_pieces(block: Layout) -> Map<Text, List<Int>> {
+  var found = Map<Text, List<Int>>()
+  for id: SlotId, slot in block.slots {
+    guarded = block.values.filter(value => value.counters.has(id))
+    if guarded.is_empty() { continue }
+    var widths: List<Int> = [block.participants[slot.writer].write_width]
+    for reader in guarded.flat_map(value => value.readers) {
+      if reader != slot.writer { widths.push(block.participants[reader].read_width) }
+    }
+
+    units = addresses(slot).map(address => widths.map(width => address / width))
+    found[slot.name] = units.group_by(unit => copy unit).values().map(piece => piece.size)
+  }
+
+  found
+}
+
+// Words the limit of a counter whose pieces have these sizes.
+pub fn limit(pieces: [Int]) -> Text {
+  match pieces.min() else panic("a counter has a piece") {
+    1 => "128"
+    2 => "32,768"
+    3 => "8,388,608"
+    4 => "2,147,483,648"
+    else => "more than 2,147,483,648"
+  }
+}
+
 // How many updates the writers may make among them. It's enough for each of a sample's other
 // participants to make one, or for one of them to make all.
 const most_updates = 3

@@ -1,5 +1,6 @@
 // Words the results for an engineer.
 import unicode
+import ./counters { Counter }
 import ./examples
 import ./layout { Layout, SlotId }
 import ./replay { Byte, Hazard, LostUpdate, Step, TornRead }
@@ -51,6 +52,20 @@ pub fn verdict(block: Layout, hazards: [Hazard]) -> Text {
 
   if block.values.all(value => value.counters.is_empty()) { return "No hazards.\n" }
   "No hazards, if the counters are used as follows.\n{protocol(block)}"
+    + counters.measure(block).map(counter => describe_limit(block, counter)).join("")
+}
+
+fn describe_limit(block: Layout, counter: Counter) -> Text {
+  name = block.slots[counter.slot].name
+  updates = limit(counter.shortest_piece)
+  if counter.is_in_one_piece(block) { return "{name} repeats after {updates} updates.\n" }
+  "{name} takes several accesses, so it may seem to repeat after {updates} updates.\n"
+}
+
+// Says how many updates it takes for this many bytes of a counter to repeat. Each update adds 2.
+fn limit(size: Int) -> Text {
+  if size > 4 { return "more than 2,147,483,648" }
+  (1 << (8 * size - 1)).with_commas()
 }
 
 pub fn describe_changes(block: Layout, proposal: Layout) -> Text {
@@ -64,11 +79,9 @@ pub fn describe_changes(block: Layout, proposal: Layout) -> Text {
     for id in value.counters {
       if Int(id) < block.slots.size { continue }
       counter = proposal.slots[id]
-
-      // Each update adds 2.
-      period = 1 << (8 * counter.bytes.size() - 1)
+      updates = limit(counter.bytes.size())
       text.add(
-        "Guard {value.name} with {counter.name} at {counter.bytes}, which repeats after {period.with_commas()} updates.\n"
+        "Guard {value.name} with {counter.name} at {counter.bytes}, which repeats after {updates} updates.\n"
       )
     }
   }

@@ -204,3 +204,8 @@ test "each printed example can be followed, and does the harm that it names" {
 
   expect torn > 5000 and lost > 5000
 }
+
+test "a limit is exact up to four bytes, however many more there are" {
+  expect [1, 2, 3, 4].map(size => limit(size)) == ["128", "32,768", "8,388,608", "2,147,483,648"]
+  expect limit(each(5, 8, 9, 1 << 32)) == "more than 2,147,483,648"
+}

@@ -39,6 +39,7 @@ expect_exit 0 fix - < plant.layout
 expect_text err 'Guard power with power_seq'
 mv out fixed.layout
 expect_exit 0 check fixed.layout
+expect_text out 'power_seq repeats after 32,768 updates.'
 
 if [ -c /dev/full ]; then
   code=0
