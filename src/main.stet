@@ -43,7 +43,7 @@ fn check(block: Layout) -> u8 {
   if found.is_empty() { 0 } else { unsafe_layout }
 }
 
-// The new layout goes to standard output, and the list of changes to standard error.
+// The new layout goes to standard output, and its changes and warnings to standard error.
 fn fix(text: Str, block: Layout) -> u8 {
   proved require has_fields(block)
 
@@ -55,7 +55,8 @@ fn fix(text: Str, block: Layout) -> u8 {
   }
 
   io.with_stdout(add => add(rewrite.apply(text, block, proposal)))
-  io.print_error(report.describe_changes(block, proposal).trim_end())
+  summary = report.describe_changes(block, proposal) + report.describe_split_counters(proposal)
+  io.print_error(summary.trim_end())
   0
 }
 

@@ -321,6 +321,49 @@ test "check gives no limits if it finds a hazard" with scenarios {
   })
 }
 
+test "fix warns of a counter in several pieces, even if nothing needs to change" with scenarios {
+  stderr = """
+    Nothing needs to change.
+    energy_seq takes several accesses, so it may seem to repeat after 128 updates.
+
+    """
+
+  with_tool(() => {
+    expect run_command("fix -", input: split_counter)
+      == CommandResult { stdout: split_counter, stderr }
+  })
+}
+
+test "fix warns of the counters that are in pieces once they've moved" with scenarios {
+  input = """
+    participant governor width 4
+    participant relay width 1
+    field tripped at 0 size 1 writer relay
+    counter joined at 3 size 2 writer governor guards energy
+    field mode at 9 size 1 writer governor
+    field alarm at 12 size 1 writer relay
+    counter parted at 13 size 3 writer governor guards energy
+    field energy at 16 size 8 writer governor readers governor scada
+    participant scada width 4
+    counter stays at 26 size 4 writer governor guards energy
+
+    """
+
+  stderr = """
+    Move joined from bytes 3-4 to bytes 4-5.
+    Move parted from bytes 13-15 to bytes 6-8.
+    The new layout takes 32 bytes.
+    parted takes several accesses, so it may seem to repeat after 128 updates.
+    stays takes several accesses, so it may seem to repeat after 32,768 updates.
+
+    """
+
+  stdout = input.replace("joined at 3", "joined at 4").replace("parted at 13", "parted at 6 ")
+  with_tool(() => {
+    expect run_command("fix -", input: input) == CommandResult { stdout, stderr }
+  })
+}
+
 test "fix prints no layout if the block is too small" with scenarios {
   stderr = "torn: the smallest safe layout found takes 8 bytes, but the block has 4\n"
   with_tool(() => {
@@ -432,6 +475,9 @@ test "check prints the model's hazards, and fix prints a file without any and li
       listed = mended.stderr.lines()
         .filter(line => line.starts_with("Move ") or line.starts_with("Guard "))
       expect (seed, listed.map(line => "{line.cut(',').0}")) == (seed, changes(block, fixed))
+      warnings = limit_lines(fixed).filter(line => line.contains("several"))
+      expect mended.stderr.ends_with(warnings.join(""))
+      expect mended.stderr.count("several") == warnings.size
 
       rechecked = run_command("check -", input: mended.stdout).stdout
       expect rechecked.ends_with(limit_lines(fixed).join(""))

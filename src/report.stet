@@ -55,6 +55,12 @@ pub fn verdict(block: Layout, hazards: [Hazard]) -> Text {
     + counters.measure(block).map(counter => describe_limit(block, counter)).join("")
 }
 
+// Warns of each counter that may not last as long as its size suggests.
+pub fn describe_split_counters(block: Layout) -> Text {
+  split = counters.measure(block).filter(counter => not counter.is_in_one_piece(block))
+  split.map(counter => describe_limit(block, counter)).join("")
+}
+
 fn describe_limit(block: Layout, counter: Counter) -> Text {
   name = block.slots[counter.slot].name
   updates = limit(counter.shortest_piece)
