@@ -94,8 +94,18 @@ pub fn Layout.widest_access(self) -> Int {
 }
 
 // Returns the most bytes that this writer, and every other reader of the value, can access at once.
-pub fn Layout.narrowest_access(self, value: Value, writer: ParticipantId) -> Int {
-  var width: Int = @participants[writer].write_width
+pub fn Layout.narrowest_access(self, value: Value, writer: ParticipantId) -> Width {
+  require value.readers.all(id => Int(id) < @participants.size)
+  claim result <= @participants[writer].write_width
+  claim every reader in value.readers {
+    reader == writer or result <= @participants[reader].read_width
+  }
+
+  claim result == @participants[writer].write_width or any reader in value.readers {
+    reader != writer and result == @participants[reader].read_width
+  }
+
+  var width = @participants[writer].write_width
   for reader in value.readers {
     if reader != writer { width = min(width, @participants[reader].read_width) }
   }

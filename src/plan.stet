@@ -5,7 +5,7 @@ import ./hazards
 import ./layout { Layout, ParticipantId, Slot, SlotId, Value }
 import ./rules
 import ./space { Request, Space, Tenant, Writer }
-import ./span { Span }
+import ./span { Span, Width }
 
 // The search isn't exhaustive, so a smaller layout may exist.
 pub data NoRoom { smallest_found: Int }
@@ -15,9 +15,11 @@ const largest_counter = 4
 
 // Existing slots keep their ids, and any new counters follow them.
 pub fn propose(block: Layout) -> Layout fails NoRoom {
+  require block.has_valid_ids()
   claim if succeeds { result.has_valid_ids() and rules.keeps_layout(block, result) }
   claim if succeeds { rules.writers_are_apart(result) }
   claim if succeeds { rules.wide_values_are_guarded(result) }
+  claim if succeeds { rules.new_counters_take_one_access(result, block.slots.size) }
   claim if succeeds { rules.has_no_hazard(result) }
   claim if succeeds { rules.slots_are_apart(result) }
   claim if succeeds {
@@ -33,7 +35,9 @@ pub fn propose(block: Layout) -> Layout fails NoRoom {
 }
 
 fn arrange_to_fit(block: Layout) -> Layout {
+  require block.has_valid_ids()
   claim if succeeds { rules.keeps_layout(block, result) }
+  claim if succeeds { rules.new_counters_take_one_access(result, block.slots.size) }
 
   gathered = bundles.gather(block)
   mended = arrange(block, gathered)
@@ -46,7 +50,9 @@ fn arrange_to_fit(block: Layout) -> Layout {
 }
 
 fn arrange(block: Layout, gathered: [Bundle]) -> Layout {
+  require block.has_valid_ids()
   claim rules.keeps_layout(block, result)
+  claim rules.new_counters_take_one_access(result, block.slots.size)
 
   (staying, moving) = choose_moves(block, gathered)
   var proposal = copy block, room = Space()
@@ -100,19 +106,27 @@ fn choose_moves(block: Layout, gathered: [Bundle]) -> (List<Slot>, List<Bundle>)
 
 // Each writer of a value gets its own counter, since two couldn't increment one safely.
 fn add_counters(edit block: Layout, edit room: Space) {
+  require block.has_valid_ids()
   claim rules.keeps_layout(old block, block)
+  claim rules.new_counters_take_one_access(block, (old block).slots.size)
 
   var names = Set.of(block.slots.map(slot => slot.name) + block.values.map(value => value.name))
   for at in 0..block.values.size {
     invariant rules.keeps_layout(old block, block)
+    invariant rules.new_counters_take_one_access(block, (old block).slots.size)
 
     value = block.values[at]
     if not rules.is_too_wide(block, value) and not hazards.can_tear(block, value) { continue }
     writers = block.writers(value)
     for id in writers {
+      invariant rules.keeps_layout(old block, block)
+      invariant rules.new_counters_take_one_access(block, (old block).slots.size)
+
       if block.is_guarded(value, id) { continue }
       size = min(block.narrowest_access(value, id), largest_counter)
       start = room.allocate(Request { writer: writer(block, id), size, alignment: size })
+      bytes = Span { start, end: start + size }
+      proof aligned_counter_takes_one_access(block, value, id, bytes)
       stem = if writers.size == 1 {
         value.name
       } else {
@@ -120,10 +134,41 @@ fn add_counters(edit block: Layout, edit room: Space) {
       }
 
       name = new_name(edit names, "{stem}_seq")
-      block.slots.push(Slot { name, bytes: Span { start, end: start + size }, writer: id })
+      block.slots.push(Slot { name, bytes, writer: id })
       block.values[at].counters.push(SlotId.at(block.slots, block.slots.size - 1))
     }
   }
+}
+
+// Widths are powers of two, so no unit of that size or more has an edge inside such a counter.
+proof fn aligned_counter_takes_one_access(
+  block: Layout,
+  value: Value,
+  id: ParticipantId,
+  bytes: Span,
+) {
+  require block.has_ids_of(value) and Int(id) < block.participants.size
+  require bytes.size() is 1 | 2 | 4 and bytes.start % bytes.size() == 0
+  require bytes.size() <= block.participants[id].write_width
+  require every reader in value.readers {
+    reader == id or bytes.size() <= block.participants[reader].read_width
+  }
+
+  claim rules.is_accessed_at_once(block, value, id, bytes)
+
+  aligned_is_in_one_unit(bytes, block.participants[id].write_width)
+  prove every reader in value.readers {
+    if reader != id {
+      rules.are_in_one_unit(bytes, bytes, block.participants[reader].read_width)
+    }
+  } by {
+    aligned_is_in_one_unit(bytes, block.participants[reader].read_width)
+  }
+}
+
+proof fn aligned_is_in_one_unit(bytes: Span, width: Width) {
+  require bytes.size() is 1 | 2 | 4 and bytes.start % bytes.size() == 0 and bytes.size() <= width
+  claim rules.are_in_one_unit(bytes, bytes, width)
 }
 
 fn new_name(edit names: Set<Text>, wanted: Str) -> Text {

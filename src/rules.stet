@@ -70,6 +70,30 @@ pub spec fn are_in_one_unit(a: Span, b: Span, width: Width) -> Bool {
   }
 }
 
+// The writer writes these bytes in one access, and each other reader of the value reads them in
+// one.
+pub spec fn is_accessed_at_once(
+  block: Layout,
+  value: Value,
+  writer: ParticipantId,
+  bytes: Span,
+) -> Bool {
+  are_in_one_unit(bytes, bytes, block.participants[writer].write_width)
+    and every reader in value.readers {
+      reader == writer or are_in_one_unit(bytes, bytes, block.participants[reader].read_width)
+    }
+}
+
+pub spec fn new_counters_take_one_access(proposal: Layout, first_new_slot: Int) -> Bool {
+  proposal.has_valid_ids() and every value in proposal.values {
+    every id in value.counters {
+      if Int(id) >= first_new_slot {
+        is_accessed_at_once(proposal, value, proposal.slots[id].writer, proposal.slots[id].bytes)
+      }
+    }
+  }
+}
+
 pub spec fn reads_are_whole(block: Layout) -> Bool {
   every value in block.values {
     every reader in value.readers { is_read_whole(block, value, reader) }

@@ -30,6 +30,8 @@ pub fn Space.keep(edit self, tenant: Tenant) -> Bool {
 
 // Takes the lowest bytes that suit the request, and returns their offset.
 pub fn Space.allocate(edit self, request: Request) -> Int {
+  claim result % request.alignment == 0
+
   var at = @resume_at.get(request) else 0
   loop {
     start = first_free(@nodes[at].tenant, request.writer).round_up(request.alignment)
