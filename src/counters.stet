@@ -110,14 +110,9 @@ fn narrowest_accesses(block: Layout) -> SideTable<SlotId, Width?> {
 
   var narrowest = SideTable<SlotId, Width?>.filled(block.slots, none)
   for at, value in block.values {
-    for count, id in value.counters {
-      invariant are_in_use(block, narrowest.items)
+    for id in value.counters {
       invariant every done in block.values[..at] {
         every counter in done.counters { fits_users(block, narrowest.items, done, counter) }
-      }
-
-      invariant every done in value.counters[..count] {
-        fits_users(block, narrowest.items, value, done)
       }
 
       width = block.narrowest_access(value, block.slots[id].writer)

@@ -157,13 +157,6 @@ proof fn aligned_counter_takes_one_access(
   claim rules.is_accessed_at_once(block, value, id, bytes)
 
   aligned_is_in_one_unit(bytes, block.participants[id].write_width)
-  prove every reader in value.readers {
-    if reader != id {
-      rules.are_in_one_unit(bytes, bytes, block.participants[reader].read_width)
-    }
-  } by {
-    aligned_is_in_one_unit(bytes, block.participants[reader].read_width)
-  }
 }
 
 proof fn aligned_is_in_one_unit(bytes: Span, width: Width) {

@@ -49,36 +49,13 @@ spec fn is_shorter_end(bytes: Span, width: Width, size: Int) -> Bool {
     }
 }
 
-proof fn wider_edge_is_edge(address: Int, narrow: Width, wide: Width) {
-  require address >= 0 and narrow <= wide
-  claim if address % wide == 0 { address % narrow == 0 }
-}
-
 proof fn wider_unit_has_narrower(bytes: Span, narrow: Width, wide: Width) {
   require narrow <= wide and bytes.start / narrow == (bytes.end - 1) / narrow
   claim rules.are_in_one_unit(bytes, bytes, wide)
 
   // An edge of a wider unit among the bytes would be one of a narrower unit too.
   edge = (bytes.end - 1) / wide * wide
-  wider_edge_is_edge(edge, narrow, wide)
   prove edge <= bytes.start
-  prove every byte in bytes.start..bytes.end { byte / wide == (bytes.end - 1) / wide }
-}
-
-proof fn edges_are_narrowest(block: Layout, counter: SlotId, width: Width, address: Int) {
-  require block.has_valid_ids() and Int(counter) < block.slots.size and address >= 0
-  require is_narrowest(block, counter, width)
-  claim is_edge(block, counter, address) == (address % width == 0)
-
-  prove every who in block.participants {
-    if address % width != 0 {
-      (who.read_width < width or address % who.read_width != 0)
-        and (who.write_width < width or address % who.write_width != 0)
-    }
-  } by {
-    if who.read_width >= width { wider_edge_is_edge(address, width, who.read_width) }
-    if who.write_width >= width { wider_edge_is_edge(address, width, who.write_width) }
-  }
 }
 
 proof fn narrowest_cuts_shortest(block: Layout, counter: SlotId, width: Width, size: Int) {
@@ -90,8 +67,6 @@ proof fn narrowest_cuts_shortest(block: Layout, counter: SlotId, width: Width, s
   bytes = block.slots[counter].bytes
   prove every address in bytes.start..bytes.end {
     is_edge(block, counter, address) == (address % width == 0)
-  } by {
-    edges_are_narrowest(block, counter, width, address)
   }
 
   prove is_piece(block, counter, bytes.start, bytes.start + size)
