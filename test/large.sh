@@ -39,3 +39,21 @@ participant a width 1
 participant b width 8
 field almost_all at 0 size 0xfffffff8 writer a
 END
+
+# Each of 100,000 counters is in two pieces, and both commands have to say so.
+awk 'BEGIN {
+  for (p = 0; p < 8; p++) printf "participant p%d width %d\n", p, 2 ^ (1 + p % 3)
+  for (f = 0; f < 100000; f++) {
+    printf "field f%d at %d size 12 writer p%d\n", f, 16 * f, f % 8
+    printf "counter c%d at %d size 4 writer p%d guards f%d\n", f, 16 * f + 12, f % 8, f
+  }
+}' > split
+
+awk '/^counter/ {
+  print $2 " takes several accesses, so it may seem to repeat after 32,768 updates."
+}' split > warnings
+
+"$PROGRAM" check split > verdict
+tail -n +5 verdict | cmp - warnings
+"$PROGRAM" fix split > /dev/null 2> changes
+tail -n +2 changes | cmp - warnings
