@@ -31,7 +31,7 @@ None.
 - A repeat is no hazard, so a low limit changes no exit code and no proposal.
 - A torn read is reported once for each value and reader, and a lost update once for each field or
   counter and each participant that can undo it.
-- A participant never races with itself.
+- A participant never races with itself, so its read width doesn't matter to its own counters.
 - A read of a group with several writers is torn if it gets a combination that the block never held.
 - An example leaves out accesses to the counters of other values. Where its reader "checks counters",
   it keeps none of the other bytes in those units.

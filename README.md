@@ -17,8 +17,19 @@ proposes new offsets or guarding counters.
         2.  relay     writes byte 5          now new
         3.  governor  writes back bytes 4-7  old again
 
-`fix` prints your file with new offsets and counters, and lists the changes on standard error. Don't
-redirect it to the file that it reads. Both commands take `-` for standard input.
+If there's none, it ends with each counter's limit. A read has to overlap fewer updates than that.
+
+    flow_seq repeats after 32,768 updates.
+    energy_seq takes several accesses, so it may seem to repeat after 128 updates.
+
+A counter is cut at the edges of its writer's write units, and of the read units of each other
+participant that reads anything that it guards. If the shortest piece has n bytes, the limit is
+2^(8n-1), so a 4-byte counter that's read a byte at a time lasts only 128 updates. A repeat is no
+hazard, and doesn't change the exit code.
+
+`fix` prints your file with new offsets and counters. On standard error, it lists the changes, and
+then each counter that takes several accesses in the new layout. Don't redirect it to the file that
+it reads. Both commands take `-` for standard input.
 
 | Exit code | Meaning |
 |-|-|
@@ -47,13 +58,14 @@ Numbers are in bytes, up to 2^32, in decimal or with `0x`. A file has to list at
 - A writer adds 1 to its counter before it changes any field that the counter guards, even as part
   of another group, and 1 afterward. A reader reads the counters, the fields and the counters again,
   and starts over unless each counter was even and unchanged.
-- A read finishes before a counter repeats. `fix` says how many updates that takes for each new one.
-  A counter that takes several accesses may seem to repeat after 128 updates, whatever its size.
+- A read overlaps fewer updates than each counter's limit. Every update that adds to the counter
+  counts toward that, even one of another group or field.
+- A counter's lowest byte is its first or its last. The accesses to it may come in any order.
 
 ## How sure it is
-The proofs start from the layout as it was read, and don't cover the wording of examples or changes.
-src/rules.stet and src/examples.stet state what they mean by a hazard and by an example. They don't
-rule out that the program stops with an error.
+The proofs start from the layout as it was read, and don't cover the wording of examples, changes or
+limits. src/rules.stet, src/examples.stet and src/counters.stet state what they mean by a hazard, an
+example and a piece. They don't rule out that the program stops with an error.
 
 **Proved,** for every layout:
 - No hazard is missed. `check` finds each value that a reader can get torn, and each field or counter
@@ -62,6 +74,11 @@ rule out that the program stops with an error.
 - `check`'s verdict is "No hazards", and its exit code 0, exactly if there's none.
 - A proposal keeps the block's size, the participants, every field and counter with its name, size and
   writer, and every group with its fields, readers and counters.
+- A counter that `fix` adds takes a single write, and a single read for each other participant that
+  reads what it guards.
+- Each counter's shortest piece is found, in the file's order. That many bytes, at either end of the
+  counter, take one write, and one read for each other reader. Turning that size into the printed
+  limit, and that the limit is safe, are only tested.
 - A file whose fields or counters overlap is refused.
 
 **Checked on every run,** before anything is printed. It's proved that no result skips these checks,
@@ -80,12 +97,16 @@ and that they let no bad one through. A result that failed one would stop the pr
 - Counters work. `check` reports exactly the hazards of a separate model that tries every order of
   accesses, with up to three updates, of any groups, during a read. That model finds none in the
   proposals. It takes a counter to be one byte that never repeats.
+- No limit is too high. A second model races a reader against counters of up to four bytes, at every
+  count, in both byte orders, and with their accesses going up or down. No torn value gets through
+  in fewer updates than the limit. Its bytes have two bits, so that every count can be tried.
+- Both commands print the limits that cutting each counter byte by byte gives.
 - The checks above pass. Without a `block` line, `fix` finds a layout, and moves nothing in one that
   has no hazard. With one, it may refuse a tight block that some layout would fit.
-- The file is read as it was meant.
+- The file is read as it was meant, and a block has to be a whole number of everyone's units.
 - Each hazard is printed once. The printed examples, with their looks at counters, are followed line
   by line on a separate memory, and do what they say.
-- `fix` lists each change that it makes.
+- `fix` lists each change that it makes, and how many updates each new counter lasts.
 
 With 100,000 fields and 8 participants, either command takes up to 3 seconds and 250 MB. With 64
 participants and 101 different field sizes, `fix` takes about 5 seconds.
