@@ -1,7 +1,10 @@
 # Notes
 
 ## Open questions
-None.
+- Should `fix` look harder before it says that a frozen writer needs a counter? It gives that reason
+  for each counter that it would otherwise add, as the ticket says. For a group with several writers,
+  a person could sometimes do without: by guarding only the other writers, or by moving their fields
+  differently.
 
 ## Rules that must always hold
 1. Every hazard that I'm shown comes with a sequence of accesses that reproduces it.
@@ -14,6 +17,9 @@ None.
 7. A limit that I'm shown is never too high: if fewer updates than that overlap a read, the counter
    doesn't let a torn value through.
 8. A counter that `fix` adds takes a single access, for its writer and for each of its readers.
+9. `fix` never moves anything that's pinned, and never puts anything on reserved bytes.
+10. A proposal is safe with my frozen controllers left exactly as they are.
+11. Each reason that `fix` gives for refusing is true.
 
 ## Other rules
 - A field has one writer, though a group may have fields of several. Fields are whole bytes, so a
@@ -40,15 +46,27 @@ None.
 - A group or lone field is too wide if a writer's part has more bytes than that writer's writes, or
   the whole has more than the reads of any reader but its only writer. It then gets a guard, even if
   `check` finds no hazard, as when nobody else reads it.
-- `fix` moves a narrow value that has one writer, and guards it only if the fields that it shares
-  with other groups get in the way. A group with several writers that can be torn gets a counter for
-  each of them, and isn't moved together.
-- Of two writers in one unit, the one at the lower offset stays. What moves goes to the lowest free
-  bytes that suit it, at its natural alignment.
-- If that doesn't fit the block, `fix` packs everything anew. Its search isn't exhaustive, so it may
-  refuse a tight block that a person could pack.
-- Bytes that no field names are free, so `fix` may put a field or a counter in a reserved gap.
-  There's no way to say that a field mustn't move.
+- `fix` moves a narrow value that has one writer, and guards it only if it has a pinned field, or the
+  fields that it shares with other groups get in the way. A group with several writers that can be
+  torn gets a counter for each of them, and isn't moved together.
+- Whatever is unpinned and shares a rewritten unit with another writer's pinned field or counter
+  moves. Among the rest, of two writers in one unit, the one at the lower offset stays. What moves
+  goes to the lowest free bytes that suit it, at its natural alignment.
+- Bytes are free unless a field, a counter or a reservation has them.
+- If that doesn't fit the block, `fix` packs everything that's unpinned anew. Its search isn't
+  exhaustive, so it may refuse a tight block that a person could pack.
+- The unpinned fields of a group that has a pinned one may still move for any other cause. If that
+  lets the group be torn, it gets a counter.
+- The sizes that `fix` reports run to the end of the last field or counter, rounded up to the widest
+  access. Reservations don't count.
+- A value may get a new counter though a frozen controller reads it, if that controller's reads are
+  whole without it. Its read width still limits the counter's size.
+- The counters that a frozen writer "can't keep" are those of the first layout that `fix` tries. If
+  only packing anew would need one, the value doesn't, so `fix` refuses for want of room and gives
+  the first layout's size.
+- Reasons of the first kind are in order of the offset of what's changed, and then of the victim.
+  The others have the groups first and then the lone fields, each in the file's order.
+- A field or counter on reserved bytes is reported at its own line, with the line that reserves them.
 - A new counter is as wide as its writer's writes or the narrowest reads of its value, whichever is
   less, up to 4 bytes. So with a byte-wide reader, even a 4,096-byte field gets a one-byte counter.
   `fix` never removes one.
