@@ -23,6 +23,7 @@ pub data Layout {
   participants: List<Participant> = [],
   slots: List<Slot> = [],
   values: List<Value> = [],
+  reserved: List<Span> = [],  // No slot may have these bytes. They may overlap each other.
 }
 
 // Whether every id names something that the layout has.

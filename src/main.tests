@@ -418,6 +418,22 @@ test "a comment that ends with a lone CR doesn't hide the field after it" with s
   })
 }
 
+test "check names a field that's on reserved bytes" with scenarios {
+  input = """
+    block 16
+    participant governor width 4
+    field speed at 0 size 4 writer governor
+    field gate at 12 size 2 writer governor
+    reserve at 13 size 3
+
+    """
+
+  stderr = "torn: -:4: gate is on bytes that line 5 reserves\n"
+  with_tool(() => {
+    expect run_command("check -", input: input) == CommandResult { exit_code: 2, stderr }
+  })
+}
+
 // Returns the first line of each hazard that the model finds.
 fn headlines(block: Layout) -> List<Text> {
   torn = model.torn_reads(block)

@@ -3,6 +3,7 @@
 import ./bundles { Bundle }
 import ./hazards
 import ./layout { Layout, ParticipantId, Slot, SlotId, Value }
+import ./obstacles { Obstacles }
 import ./rules
 import ./space { Request, Space, Tenant, Writer }
 import ./span { Span, Width }
@@ -22,6 +23,7 @@ pub fn propose(block: Layout) -> Layout fails NoRoom {
   claim if succeeds { rules.new_counters_take_one_access(result, block.slots.size) }
   claim if succeeds { rules.has_no_hazard(result) }
   claim if succeeds { rules.slots_are_apart(result) }
+  claim if succeeds { rules.reserved_bytes_are_empty(result) }
   claim if succeeds {
     every slot in result.slots { slot.bytes.end <= block.capacity() }
   }
@@ -30,6 +32,10 @@ pub fn propose(block: Layout) -> Layout fails NoRoom {
   if not rules.separates_writers(proposal) { panic("the proposal puts two writers in one unit") }
   if not rules.guards_wide_values(proposal) { panic("the proposal leaves a wide value unguarded") }
   if not rules.separates_slots(proposal) { panic("the proposal has slots that overlap") }
+  if rules.find_slot_on_reserved_bytes(proposal) is not none {
+    panic("the proposal has a slot on reserved bytes")
+  }
+
   if not hazards.find(proposal).is_empty() { panic("the proposal has a hazard") }
   proposal
 }
@@ -54,8 +60,9 @@ fn arrange(block: Layout, gathered: [Bundle]) -> Layout {
   claim rules.keeps_layout(block, result)
   claim rules.new_counters_take_one_access(result, block.slots.size)
 
-  (staying, moving) = choose_moves(block, gathered)
-  var proposal = copy block, room = Space()
+  obstacles = Obstacles(block.reserved)
+  (staying, moving) = choose_moves(block, gathered, obstacles)
+  var proposal = copy block, room = Space(obstacles)
   for slot in staying.sorted_by(slot => slot.bytes.start) {
     if not room.keep(tenant(block, slot)) { panic("the slots that stay share no unit") }
   }
@@ -79,13 +86,17 @@ fn arrange(block: Layout, gathered: [Bundle]) -> Layout {
 
 // Returns the slots that stay, and the bundles that move. Of two writers in a unit, the first
 // stays.
-fn choose_moves(block: Layout, gathered: [Bundle]) -> (List<Slot>, List<Bundle>) {
+fn choose_moves(
+  block: Layout,
+  gathered: [Bundle],
+  obstacles: Obstacles,
+) -> (List<Slot>, List<Bundle>) {
   var bundle_of = SideTable<SlotId, Size>.filled(block.slots, 0)
   for at, bundle in gathered {
     for member in bundle.members { bundle_of[member.slot] = at }
   }
 
-  var moves = gathered.map(bundle => bundle.must_move), trial = Space()
+  var moves = gathered.map(bundle => bundle.must_move), trial = Space(obstacles)
   for id in block.slots_by_offset() {
     if not moves[bundle_of[id]] and not trial.keep(tenant(block, block.slots[id])) {
       moves[bundle_of[id]] = true

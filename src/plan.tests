@@ -129,3 +129,23 @@ test "a wide group gets a guard even if its only readers each write half of it" 
 
   expect places(text) == ["x bytes 0-3", "y bytes 4-7", "g_a_seq bytes 8-11", "g_b_seq bytes 12-15"]
 }
+
+test "moves and new counters avoid reserved bytes, but may share a unit with them" {
+  lines = "field x at 3 size 2 writer a\nfield y at 8 size 8 writer a\nreserve at 0 size 1\n"
+  expect places(two + lines + "reserve at 7 size 1\nreserve at 16 size 5\nreserve at 17 size 1")
+    == ["x bytes 2-3", "y bytes 8-15", "y_seq bytes 24-27"]
+}
+
+test "packing anew goes around reserved bytes, which don't count toward a size" {
+  lines = """
+    reserve at 0 size 1
+    field x at 1 size 1 writer a
+    field y at 4 size 1 writer a
+    field z at 5 size 1 writer b
+
+    """
+
+  expect places("block 8\n" + two + lines) == ["x byte 1", "y byte 2", "z byte 4"]
+  expect places("block 8\nreserve at 2 size 2\n" + two + lines) fails NoRoom { smallest_found: 12 }
+  expect propose(syntax.parse(two + lines + "reserve at 100 size 4")).used_size() == 12
+}

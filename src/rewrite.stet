@@ -10,7 +10,7 @@ pub fn apply(text: Str, block: Layout, proposal: Layout) -> Text {
   // Only a layout that keeps every rule is ever written out.
   proved require proposal.has_valid_ids() and rules.keeps_layout(block, proposal)
   proved require rules.has_no_hazard(proposal) and rules.wide_values_are_guarded(proposal)
-  proved require rules.slots_are_apart(proposal)
+  proved require rules.slots_are_apart(proposal) and rules.reserved_bytes_are_empty(proposal)
   proved require every slot in proposal.slots { slot.bytes.end <= block.capacity() }
 
   // The engineer gets the file and not the proposal, so those rules have to reach the file.

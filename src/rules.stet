@@ -7,6 +7,7 @@ import ./span { Span, Width }
 pub spec fn keeps_layout(block: Layout, proposal: Layout) -> Bool {
   proposal.block_size == block.block_size
     and proposal.participants == block.participants
+    and proposal.reserved == block.reserved
     and keeps_slots(block.slots, proposal.slots)
     and proposal.values.size == block.values.size
     and every at, value in block.values {
@@ -138,6 +139,27 @@ pub fn separates_slots(block: Layout) -> Bool {
     bytes: block.slots[at].bytes,
     owner: at,
   }))
+}
+
+pub spec fn reserved_bytes_are_empty(block: Layout) -> Bool {
+  every bytes in block.reserved {
+    every slot in block.slots { are_disjoint(slot.bytes, bytes) }
+  }
+}
+
+// Returns a slot, and the position of a reservation that it overlaps.
+pub fn find_slot_on_reserved_bytes(block: Layout) -> (SlotId, Size)? {
+  proved require slots_are_apart(block)
+  claim (result is none) == reserved_bytes_are_empty(block)
+
+  if block.reserved.is_empty() { return none }
+  ids = block.slots_by_offset()
+  for at, bytes in block.reserved {
+    below = ids.partition_point(id => block.slots[id].bytes.end <= bytes.start)
+    if ids.get(below) is some(id) and block.slots[id].bytes.overlaps(bytes) { return (id, at) }
+  }
+
+  none
 }
 
 data Holding { bytes: Span, owner: Int }

@@ -1,5 +1,6 @@
 // Hands out room in a block, so that no writer's unit holds another writer's bytes.
 import ./layout { ParticipantId }
+import ./obstacles { Obstacles }
 import ./span { Span, Width }
 
 pub data Writer { id: ParticipantId, width: Width }
@@ -12,6 +13,7 @@ pub data Tenant { writer: Writer, bytes: Span }
 type Node { tenant: Tenant?, next: Size? }
 
 pub type Space {
+  obstacles: Obstacles,
   nodes: List<Node> = [Node { tenant: none, next: none }],
   last: Size = 0,
 
@@ -19,9 +21,10 @@ pub type Space {
   resume_at: Map<Request, Size> = Map(),
 }
 
-pub fn Space.new() -> Space { Space {} }
+pub fn Space.new(take obstacles: Obstacles) -> Space { Space { obstacles } }
 
-// Takes bytes that are past all others, unless that would put two writers in one unit.
+// Takes bytes that are past all others, unless that would put two writers in one unit. They
+// have to be clear of the obstacles already.
 pub fn Space.keep(edit self, tenant: Tenant) -> Bool {
   if tenant.bytes.start < first_free(@nodes[@last].tenant, tenant.writer) { return false }
   @link(@last, tenant)
@@ -32,14 +35,19 @@ pub fn Space.keep(edit self, tenant: Tenant) -> Bool {
 pub fn Space.allocate(edit self, request: Request) -> Int {
   claim result % request.alignment == 0
 
-  var at = @resume_at.get(request) else 0
+  var at = @resume_at.get(request) else 0, least = 0
   loop {
-    start = first_free(@nodes[at].tenant, request.writer).round_up(request.alignment)
+    start = max(least, first_free(@nodes[at].tenant, request.writer)).round_up(request.alignment)
     tenant = Tenant { writer: request.writer, bytes: Span { start, end: start + request.size } }
     if @nodes[at].next is some(next)
         and @nodes[next].tenant is some(after)
         and after.bytes.start < first_free(tenant, after.writer) {
       at = next
+      continue
+    }
+
+    if @obstacles.blocked_until(tenant.bytes) is some(end) {
+      least = end
       continue
     }
 

@@ -22,7 +22,7 @@ fn is_free(taken: Map<Int, Writer>, who: Writer, start: Int, size: Int) -> Bool 
 }
 
 test "keeps and allocates as a search of every byte would" (kept: [Ask; 5], asked: [Ask; 12]) {
-  var space = Space(), taken = Map<Int, Writer>(), offset = 0
+  var space = Space(Obstacles([])), taken = Map<Int, Writer>(), offset = 0
   for ask in kept {
     who = writer(ask.writer)
     bytes = Span {
@@ -49,5 +49,26 @@ test "keeps and allocates as a search of every byte would" (kept: [Ask; 5], aske
     while not is_free(taken, request.writer, start, request.size) { start += request.alignment }
     expect space.allocate(request) == start
     for byte in start..start + request.size { taken[byte] = request.writer }
+  }
+}
+
+type Offset = Int where 0 <= it <= 40
+
+test "allocates around reserved bytes as a search of every byte would" (
+  gaps: [(Offset, Small); 6],
+  asked: [Ask; 12],
+) {
+  reserved = gaps.map(((start, size)) => Span { start, end: start + 2 * size + 1 })
+  var space = Space(Obstacles(reserved)), taken = Map<Int, Writer>()
+  for ask in asked {
+    (who, size, alignment) = (writer(ask.writer), ask.size + 1, 1 << ask.alignment)
+    var start = 0
+    while not is_free(taken, who, start, size)
+        or reserved.any(bytes => bytes.start < start + size and start < bytes.end) {
+      start += alignment
+    }
+
+    expect space.allocate(Request { writer: who, size, alignment }) == start
+    for byte in start..start + size { taken[byte] = who }
   }
 }

@@ -12,6 +12,7 @@ table Kind    | form: Str {
   field       | "field NAME at OFFSET size BYTES writer PARTICIPANT [readers PARTICIPANT...]"
   group       | "group NAME fields FIELD..."
   counter     | "counter NAME at OFFSET size BYTES writer PARTICIPANT guards GROUP_OR_FIELD..."
+  reserve     | "reserve at OFFSET size BYTES"
 }
 
 type Statement { line: Int, kind: Kind, words: List<Str> }
@@ -24,10 +25,13 @@ type Reader {
   fields: Map<Text, Field> = Map(),
   values: Map<Text, Size> = Map(),  // positions in layout.values
   lines: Map<Text, Int> = Map(),    // where each field, group and counter is declared
+  reserved_on: List<Int> = [],      // the line of each span in layout.reserved
 }
 
 pub fn parse(text: Str) -> Layout {
-  claim if succeeds { rules.slots_are_apart(result) }
+  claim if succeeds {
+    rules.slots_are_apart(result) and rules.reserved_bytes_are_empty(result)
+  }
 
   statements = split_statements(text)
   var reader = Reader {}
@@ -40,6 +44,7 @@ pub fn parse(text: Str) -> Layout {
   }
 
   reader.refuse_overlaps()
+  reader.refuse_slots_on_reserved_bytes()
   take reader.layout
 }
 
@@ -69,7 +74,7 @@ fn split_statements(text: Str) -> List<Statement> {
     keyword = words.first() else continue
     kind = Kind.from_name(keyword) else fail Mistake {
       line: at + 1,
-      message: "expected block, participant, field, group or counter, but found {keyword}",
+      message: "expected block, participant, field, group, counter or reserve, but found {keyword}",
     }
 
     statements.push(Statement { line: at + 1, kind, words })
@@ -115,6 +120,7 @@ fn Reader.add(edit self, statement: Statement) {
     :field => @add_field(statement)
     :group => @add_group(statement)
     :counter => @add_counter(statement)
+    :reserve => @add_reservation(statement)
   }
 }
 
@@ -202,20 +208,31 @@ fn Reader.add_counter(edit self, statement: Statement) {
   }
 }
 
+fn Reader.add_reservation(edit self, statement: Statement) {
+  [_, "at", offset, "size", size] = statement.words else fail statement.malformed()
+  @layout.reserved.push(@bytes(statement, "the reservation", offset, size))
+  @reserved_on.push(statement.line)
+}
+
 // Reads the eight words that begin both a field and a counter.
 fn Reader.add_slot(edit self, statement: Statement) -> SlotId {
   [_, word, "at", offset, "size", size, "writer", writer, ..] =
     statement.words else fail statement.malformed()
 
   name = @declare(statement, word)
+  bytes = @bytes(statement, name, offset, size)
+  @layout.slots.push(Slot { name, bytes, writer: @participant(statement, writer) })
+  SlotId.at(@layout.slots, @layout.slots.size - 1)
+}
+
+fn Reader.bytes(self, statement: Statement, name: Str, offset: Str, size: Str) -> Span {
   start = statement.number(offset, 0)
   bytes = Span { start, end: start + statement.number(size, 1) }
   if bytes.end > @layout.capacity() {
     fail statement.mistake("{name} ends past the block's {@layout.capacity()} bytes")
   }
 
-  @layout.slots.push(Slot { name, bytes, writer: @participant(statement, writer) })
-  SlotId.at(@layout.slots, @layout.slots.size - 1)
+  bytes
 }
 
 fn Reader.declare(edit self, statement: Statement, word: Str) -> Text {
@@ -245,5 +262,17 @@ fn Reader.refuse_overlaps(self) {
     if slot.bytes.start < before.bytes.end {
       fail Mistake { line: @lines[slot.name], message: "{slot.name} overlaps {before.name}" }
     }
+  }
+}
+
+fn Reader.refuse_slots_on_reserved_bytes(self) {
+  proved require rules.slots_are_apart(@layout)
+  claim if succeeds { rules.reserved_bytes_are_empty(@layout) }
+
+  (id, reservation) = rules.find_slot_on_reserved_bytes(@layout) else return
+  name = @layout.slots[id].name
+  fail Mistake {
+    line: @lines[name],
+    message: "{name} is on bytes that line {@reserved_on[reservation]} reserves",
   }
 }

@@ -78,7 +78,7 @@ test "accepts a byte-order mark, CR LF and an empty file" {
 
 test "refuses a statement of the wrong form" {
   expect mistake_in("feild y")
-    == "4: expected block, participant, field, group or counter, but found feild"
+    == "4: expected block, participant, field, group, counter or reserve, but found feild"
   for line in ["block", "participant c", "field y at 2", "field y at 2 size 1 writer a b"] {
     expect mistake_in(line).starts_with("4: expected {line.cut(' ').0} ")
   }
@@ -130,4 +130,36 @@ test "refuses a name that isn't declared" {
   expect mistake_in("field y at 2 size 1 writer a readers c") == "4: there's no participant c"
   expect mistake_in("group g fields y") == "4: there's no field y"
   expect mistake_in("counter n at 4 size 1 writer a guards y") == "4: there's no group or field y"
+}
+
+test "reads reservations, which may overlap each other and touch a field" {
+  block = parse("reserve at 0x02 size 4\n" + start + "reserve at 3 size 5\nblock 8")
+  expect block.reserved.map(bytes => "{bytes}") == ["bytes 2-5", "bytes 3-7"]
+}
+
+test "refuses a reservation that's malformed, empty or past the block" {
+  for line in ["reserve", "reserve at 4", "reserve gap at 4 size 1", "reserve at 4 size 1 x"] {
+    expect mistake_in(line) == "4: expected reserve at OFFSET size BYTES"
+  }
+
+  expect mistake_in("reserve at 4 size 0")
+    == "4: expected a number from 1 to 4294967296, but found 0"
+  expect mistake_in("reserve at 7 size 2\nblock 8")
+    == "4: the reservation ends past the block's 8 bytes"
+  expect mistake_in("reserve at 0xffffffff size 2")
+    == "4: the reservation ends past the block's 4294967296 bytes"
+}
+
+test "refuses a field or a counter exactly if it has a reserved byte" {
+  (offset, size) = (each(0..10), each(1..5))
+  lines =
+    "reserve at 2 size 1\nreserve at {offset} size {size}\ncounter n at 6 size 2 writer a guards x"
+  expect mistake_in(lines)
+    == if offset < 2 {
+      "3: x is on bytes that line 5 reserves"
+    } else if offset < 8 and offset + size > 6 {
+      "6: n is on bytes that line 5 reserves"
+    } else {
+      "none"
+    }
 }
