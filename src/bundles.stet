@@ -2,6 +2,7 @@
 // it's placed at its alignment.
 import ./hazards
 import ./layout { Layout, ParticipantId, SlotId, Value }
+import ./pins { Pins }
 
 pub data Member { slot: SlotId, offset: Int }
 
@@ -14,8 +15,8 @@ pub data Bundle {
   must_move: Bool = false,
 }
 
-// Every slot is in exactly one of the bundles that this returns.
-pub fn gather(block: Layout) -> List<Bundle> {
+// Every slot that isn't pinned is in exactly one of the bundles that this returns.
+pub fn gather(block: Layout, pinned: Pins) -> List<Bundle> {
   widest = block.widest_access()
   var bundles = List<Bundle>()
   for id: SlotId, slot in block.slots {
@@ -31,7 +32,7 @@ pub fn gather(block: Layout) -> List<Bundle> {
   // Where values share a field, the one with the least room goes first, and is nested in the
   // others.
   var bundle_of = SideTable<SlotId, Size> { items: List.filled_by(bundles.size, at => at) }
-  for (room, at) in candidates(block).sorted() {
+  for (room, at) in candidates(block, pinned).sorted() {
     value = block.values[at]
     parts = Set.of(value.fields.map(id => bundle_of[id])).keys()
     var merged = merge(bundles, parts, room) else continue
@@ -41,14 +42,16 @@ pub fn gather(block: Layout) -> List<Bundle> {
     bundles[parts[0]] = merged
   }
 
-  bundles.retain(bundle => not bundle.members.is_empty())
+  bundles.retain(bundle => bundle.members.any(member => not pinned[member.slot]))
   bundles
 }
 
-// Returns the narrowest access to each value that has one writer and no guard, and its position.
-fn candidates(block: Layout) -> List<(Int, Int)> {
+// Returns the narrowest access to each value that has one writer, no guard and no pinned field, and
+// its position.
+fn candidates(block: Layout, pinned: Pins) -> List<(Int, Int)> {
   var found = List<(Int, Int)>()
   for at, value in block.values {
+    if value.fields.any(id => pinned[id]) { continue }
     if value.counters.is_empty() and block.writers(value) is [writer] {
       found.push((block.narrowest_access(value, writer), at))
     }

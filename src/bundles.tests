@@ -3,7 +3,7 @@ import ./syntax
 // Describes each bundle as its members' offsets, its alignment and whether it has to move.
 fn bundles_of(lines: Str) -> List<Text> {
   block = syntax.parse("participant a width 8\nparticipant b width 2\n" + lines)
-  gather(block).map(bundle => {
+  gather(block, pins.find(block)).map(bundle => {
     members = bundle.members.map(member => "{block.slots[member.slot].name}+{member.offset}")
     "{members.join(" ")} /{bundle.alignment}{if bundle.must_move { " moves" } else { "" }}"
   })
@@ -31,4 +31,8 @@ test "a group's fields are packed without padding, unless it's too wide" {
 test "a group with less room is nested in one with more" {
   expect bundles_of(fields + "group outer fields y x\ngroup inner fields x z")
     == ["y+0 x+2 z+3 /4 moves"]
+}
+
+test "a pinned field is in no bundle, and the rest of its group isn't gathered" {
+  expect bundles_of(fields + "group g fields x z\npin x") == ["y+0 /2", "z+0 /1"]
 }

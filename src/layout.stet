@@ -8,7 +8,12 @@ pub type ValueId = index of Layout.values
 pub data Participant { name: Text, read_width: Width, write_width: Width }
 
 // The place of a field or a counter. No two slots of a layout overlap.
-pub data Slot { name: Text, bytes: Span, writer: ParticipantId }
+pub data Slot {
+  name: Text,
+  bytes: Span,
+  writer: ParticipantId,
+  has_pin: Bool = false,  // A pin statement names it, or a group that it's in.
+}
 
 // What a reader has to see whole: a group, or a field that's in no group.
 pub data Value {

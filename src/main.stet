@@ -48,10 +48,17 @@ fn fix(text: Str, block: Layout) -> u8 {
   proved require has_fields(block)
 
   proposal = plan.propose(block) catch e {
-    return complain(
-      unsafe_layout,
-      "the smallest safe layout found takes {e.smallest_found} bytes, but the block has {block.capacity()}",
-    )
+    match e {
+      plan.NoRoom(room) => _ = complain(
+        unsafe_layout,
+        "the smallest safe layout found takes {room.smallest_found} bytes, but the block has {block.capacity()}",
+      )
+      plan.Blocked(blocked) => for reason in blocked.reasons {
+        io.print_error("torn: {report.describe_reason(block, reason)}")
+      }
+    }
+
+    return unsafe_layout
   }
 
   io.with_stdout(add => add(rewrite.apply(text, block, proposal)))

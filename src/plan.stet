@@ -4,6 +4,8 @@ import ./bundles { Bundle }
 import ./hazards
 import ./layout { Layout, ParticipantId, Slot, SlotId, Value }
 import ./obstacles { Obstacles }
+import ./pins { Pins }
+import ./refusals { Reason }
 import ./rules
 import ./space { Request, Space, Tenant, Writer }
 import ./span { Span, Width }
@@ -11,11 +13,14 @@ import ./span { Span, Width }
 // The search isn't exhaustive, so a smaller layout may exist.
 pub data NoRoom { smallest_found: Int }
 
+// Something that can't be changed is in the way.
+pub data Blocked { reasons: List<Reason> }
+
 // A counter of this size takes two billion updates to repeat, so a larger one would waste room.
 const largest_counter = 4
 
 // Existing slots keep their ids, and any new counters follow them.
-pub fn propose(block: Layout) -> Layout fails NoRoom {
+pub fn propose(block: Layout) -> Layout fails NoRoom | Blocked {
   require block.has_valid_ids()
   claim if succeeds { result.has_valid_ids() and rules.keeps_layout(block, result) }
   claim if succeeds { rules.writers_are_apart(result) }
@@ -28,7 +33,9 @@ pub fn propose(block: Layout) -> Layout fails NoRoom {
     every slot in result.slots { slot.bytes.end <= block.capacity() }
   }
 
-  proposal = arrange_to_fit(block)
+  pinned = pins.find(block)
+  proposal = arrange_to_fit(block, pinned)
+  if not pins.are_kept(block, pinned, proposal) { panic("the proposal moves a pinned slot") }
   if not rules.separates_writers(proposal) { panic("the proposal puts two writers in one unit") }
   if not rules.guards_wide_values(proposal) { panic("the proposal leaves a wide value unguarded") }
   if not rules.separates_slots(proposal) { panic("the proposal has slots that overlap") }
@@ -40,27 +47,39 @@ pub fn propose(block: Layout) -> Layout fails NoRoom {
   proposal
 }
 
-fn arrange_to_fit(block: Layout) -> Layout {
+fn arrange_to_fit(block: Layout, pinned: Pins) -> Layout {
   require block.has_valid_ids()
   claim if succeeds { rules.keeps_layout(block, result) }
   claim if succeeds { rules.new_counters_take_one_access(result, block.slots.size) }
 
-  gathered = bundles.gather(block)
-  mended = arrange(block, gathered)
+  reasons = refusals.find(block, pinned)
+  if not reasons.is_empty() { fail Blocked { reasons } }
+
+  gathered = bundles.gather(block, pinned)
+  obstacles = find_obstacles(block, pinned)
+  mended = arrange(block, gathered, obstacles)
   if mended.used_size() <= block.capacity() { return mended }
 
-  // The slots that stayed may have left gaps too small to use, so start from an empty block.
-  repacked = arrange(block, gathered.map(bundle => Bundle { ..bundle, must_move: true }))
+  // The slots that stayed may have left gaps too small to use, so move all that can be moved.
+  repacked = arrange(block, gathered.map(bundle => Bundle { ..bundle, must_move: true }), obstacles)
   if repacked.used_size() <= block.capacity() { return repacked }
   fail NoRoom { smallest_found: min(mended.used_size(), repacked.used_size()) }
 }
 
-fn arrange(block: Layout, gathered: [Bundle]) -> Layout {
+fn find_obstacles(block: Layout, pinned: Pins) -> Obstacles {
+  var tenants = List<Tenant>()
+  for id: SlotId, slot in block.slots {
+    if pinned[id] { tenants.push(tenant(block, slot)) }
+  }
+
+  Obstacles(block.reserved, tenants)
+}
+
+fn arrange(block: Layout, gathered: [Bundle], obstacles: Obstacles) -> Layout {
   require block.has_valid_ids()
   claim rules.keeps_layout(block, result)
   claim rules.new_counters_take_one_access(result, block.slots.size)
 
-  obstacles = Obstacles(block.reserved)
   (staying, moving) = choose_moves(block, gathered, obstacles)
   var proposal = copy block, room = Space(obstacles)
   for slot in staying.sorted_by(slot => slot.bytes.start) {
@@ -84,23 +103,29 @@ fn arrange(block: Layout, gathered: [Bundle]) -> Layout {
   proposal
 }
 
-// Returns the slots that stay, and the bundles that move. Of two writers in a unit, the first
-// stays.
+// Returns the unpinned slots that stay, and the bundles that move. A pinned slot drives other
+// writers out of its unit. Among the rest, of two writers in a unit, the first stays.
 fn choose_moves(
   block: Layout,
   gathered: [Bundle],
   obstacles: Obstacles,
 ) -> (List<Slot>, List<Bundle>) {
-  var bundle_of = SideTable<SlotId, Size>.filled(block.slots, 0)
+  var bundle_of = SideTable<SlotId, Size?>.filled(block.slots, none)
   for at, bundle in gathered {
     for member in bundle.members { bundle_of[member.slot] = at }
   }
 
-  var moves = gathered.map(bundle => bundle.must_move), trial = Space(obstacles)
+  var moves = gathered.map(
+    bundle => bundle.must_move
+      or bundle.members.any(
+        member => obstacles.blocked_until(tenant(block, block.slots[member.slot])) is not none
+      )
+  )
+
+  var trial = Space(obstacles)
   for id in block.slots_by_offset() {
-    if not moves[bundle_of[id]] and not trial.keep(tenant(block, block.slots[id])) {
-      moves[bundle_of[id]] = true
-    }
+    at = bundle_of[id] else continue
+    if not moves[at] and not trial.keep(tenant(block, block.slots[id])) { moves[at] = true }
   }
 
   var staying = List<Slot>(), moving = List<Bundle>()

@@ -38,7 +38,7 @@ test "a proposal fits a tight block, or names a size that's enough" {
   for seed in 1000..1500 {
     var block = samples.draw(seed).block
     block.block_size = block.used_size()
-    proposal = propose(block) catch e {
+    proposal = propose(block) catch NoRoom(e) {
       expect e.smallest_found > block.capacity()
       block.block_size = e.smallest_found
       expect_sound(block, propose(block))
@@ -148,4 +148,29 @@ test "packing anew goes around reserved bytes, which don't count toward a size" 
   expect places("block 8\n" + two + lines) == ["x byte 1", "y byte 2", "z byte 4"]
   expect places("block 8\nreserve at 2 size 2\n" + two + lines) fails NoRoom { smallest_found: 12 }
   expect propose(syntax.parse(two + lines + "reserve at 100 size 4")).used_size() == 12
+}
+
+test "a slot that a pinned one drives out doesn't drive out another" {
+  lines = """
+    participant c width 1
+    field x at 0 size 1 writer a
+    field y at 1 size 1 writer c
+    field z at 2 size 1 writer b
+
+    """
+
+  expect places(two + lines) == ["x byte 0", "y byte 5", "z byte 4"]
+  expect places(two + lines + "pin z") == ["x byte 4", "y byte 1", "z byte 2"]
+}
+
+test "a group moves as one when a pinned field drives out a part of it" {
+  lines = """
+    field x at 0 size 1 writer a
+    field y at 1 size 1 writer a
+    field z at 2 size 1 writer b
+    group g fields x y
+    pin z
+    """
+
+  expect places(two + lines) == ["x byte 4", "y byte 5", "z byte 2"]
 }

@@ -3,6 +3,7 @@ import unicode
 import ./counters { Counter }
 import ./examples
 import ./layout { Layout, SlotId }
+import ./refusals { Reason }
 import ./replay { Byte, Hazard, LostUpdate, Step, TornRead }
 import ./rules
 
@@ -95,6 +96,16 @@ pub fn describe_changes(block: Layout, proposal: Layout) -> Text {
   if text.is_empty() { return "Nothing needs to change.\n" }
   if proposal.slots.size > block.slots.size { text.add(protocol(proposal)) }
   text + "The new layout takes {proposal.used_size().with_noun("byte")}.\n"
+}
+
+pub fn describe_reason(block: Layout, reason: Reason) -> Text {
+  match reason {
+    :undoes_pinned(beside, victim) => {
+      own = block.slots[beside]
+      "{block.participants[own.writer].name} can undo pinned {block.slots[victim].name} "
+        + "when it changes pinned {own.name}"
+    }
+  }
 }
 
 fn describe_torn_read(block: Layout, torn: TornRead, steps: [Step]) -> Text {

@@ -19,6 +19,7 @@ pub spec fn keeps_slots(before: [Slot], after: [Slot]) -> Bool {
   before.size <= after.size and every at, slot in before {
     after[at].name == slot.name
       and after[at].writer == slot.writer
+      and after[at].has_pin == slot.has_pin
       and size_of(after[at]) == size_of(slot)
   }
 }

@@ -161,7 +161,7 @@ fn Draft.counter_line(edit self, at: Size) -> Text {
 }
 
 fn Draft.placement(edit self, at: Size) -> Text {
-  Slot { name, bytes, writer } = @block.slots[at]
+  Slot { name, bytes, writer, .. } = @block.slots[at]
   offset = if @rng.chance(0.2) { "0x{bytes.start.hex(2)}" } else { "{bytes.start}" }
   "{name} at {offset} size {bytes.end - bytes.start} writer {@block.participants[writer].name}"
 }

@@ -46,7 +46,7 @@ pub fn Space.allocate(edit self, request: Request) -> Int {
       continue
     }
 
-    if @obstacles.blocked_until(tenant.bytes) is some(end) {
+    if @obstacles.blocked_until(tenant) is some(end) {
       least = end
       continue
     }

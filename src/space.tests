@@ -22,7 +22,7 @@ fn is_free(taken: Map<Int, Writer>, who: Writer, start: Int, size: Int) -> Bool 
 }
 
 test "keeps and allocates as a search of every byte would" (kept: [Ask; 5], asked: [Ask; 12]) {
-  var space = Space(Obstacles([])), taken = Map<Int, Writer>(), offset = 0
+  var space = Space(Obstacles([], [])), taken = Map<Int, Writer>(), offset = 0
   for ask in kept {
     who = writer(ask.writer)
     bytes = Span {
@@ -54,12 +54,27 @@ test "keeps and allocates as a search of every byte would" (kept: [Ask; 5], aske
 
 type Offset = Int where 0 <= it <= 40
 
-test "allocates around reserved bytes as a search of every byte would" (
+test "allocates around reserved and pinned bytes as a search of every byte would" (
   gaps: [(Offset, Small); 6],
+  held: List<Ask>,
   asked: [Ask; 12],
 ) {
   reserved = gaps.map(((start, size)) => Span { start, end: start + 2 * size + 1 })
-  var space = Space(Obstacles(reserved)), taken = Map<Int, Writer>()
+
+  // Pinned slots of different writers often share a unit here.
+  var pinned = List<Tenant>(), taken = Map<Int, Writer>(), offset = 0
+  for ask in held.first_items(6) {
+    bytes = Span {
+      start: offset + 2 * ask.alignment,
+      end: offset + 2 * ask.alignment + 3 * ask.size + 1,
+    }
+
+    offset = bytes.end
+    pinned.push(Tenant { writer: writer(ask.writer), bytes })
+    for byte in bytes.start..bytes.end { taken[byte] = writer(ask.writer) }
+  }
+
+  var space = Space(Obstacles(reserved, pinned))
   for ask in asked {
     (who, size, alignment) = (writer(ask.writer), ask.size + 1, 1 << ask.alignment)
     var start = 0

@@ -12,6 +12,7 @@ table Kind    | form: Str {
   field       | "field NAME at OFFSET size BYTES writer PARTICIPANT [readers PARTICIPANT...]"
   group       | "group NAME fields FIELD..."
   counter     | "counter NAME at OFFSET size BYTES writer PARTICIPANT guards GROUP_OR_FIELD..."
+  pin         | "pin NAME..."
   reserve     | "reserve at OFFSET size BYTES"
 }
 
@@ -23,6 +24,8 @@ type Reader {
   layout: Layout = Layout {},
   participants: Map<Text, ParticipantId> = Map(),
   fields: Map<Text, Field> = Map(),
+  counters: Map<Text, SlotId> = Map(),
+  pinned_groups: Set<Size> = Set(),
   values: Map<Text, Size> = Map(),  // positions in layout.values
   lines: Map<Text, Int> = Map(),    // where each field, group and counter is declared
   reserved_on: List<Int> = [],      // the line of each span in layout.reserved
@@ -74,7 +77,7 @@ fn split_statements(text: Str) -> List<Statement> {
     keyword = words.first() else continue
     kind = Kind.from_name(keyword) else fail Mistake {
       line: at + 1,
-      message: "expected block, participant, field, group, counter or reserve, but found {keyword}",
+      message: "expected block, participant, field, group, counter, pin or reserve, but found {keyword}",
     }
 
     statements.push(Statement { line: at + 1, kind, words })
@@ -120,6 +123,7 @@ fn Reader.add(edit self, statement: Statement) {
     :field => @add_field(statement)
     :group => @add_group(statement)
     :counter => @add_counter(statement)
+    :pin => @add_pins(statement)
     :reserve => @add_reservation(statement)
   }
 }
@@ -190,6 +194,7 @@ fn Reader.add_ungrouped_fields(edit self) {
 fn Reader.add_counter(edit self, statement: Statement) {
   counter = @add_slot(statement)
   ["guards", _, ..] = statement.words[8..] else fail statement.malformed()
+  @counters[statement.words[1]] = counter
   writer = @layout.slots[counter].writer
   for name in statement.words[9..] {
     at = @values.get(name) else fail statement.mistake(
@@ -205,6 +210,21 @@ fn Reader.add_counter(edit self, statement: Statement) {
     }
 
     @layout.values[at].counters.push_unique(counter)
+  }
+}
+
+fn Reader.add_pins(edit self, statement: Statement) {
+  [_, _, ..] = statement.words else fail statement.malformed()
+  for name in statement.words[1..] {
+    if (@fields.get(name)?.slot else @counters.get(name)) is some(id) {
+      @layout.slots[id].has_pin = true
+      continue
+    }
+
+    at = @values.get(name) else fail statement.mistake("there's no field, group or counter {name}")
+    if @pinned_groups.has(at) { continue }  // A large group may be named many times.
+    @pinned_groups.add(at)
+    for id in @layout.values[at].fields { @layout.slots[id].has_pin = true }
   }
 }
 

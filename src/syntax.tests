@@ -78,7 +78,7 @@ test "accepts a byte-order mark, CR LF and an empty file" {
 
 test "refuses a statement of the wrong form" {
   expect mistake_in("feild y")
-    == "4: expected block, participant, field, group, counter or reserve, but found feild"
+    == "4: expected block, participant, field, group, counter, pin or reserve, but found feild"
   for line in ["block", "participant c", "field y at 2", "field y at 2 size 1 writer a b"] {
     expect mistake_in(line).starts_with("4: expected {line.cut(' ').0} ")
   }
@@ -162,4 +162,24 @@ test "refuses a field or a counter exactly if it has a reserved byte" {
     } else {
       "none"
     }
+}
+
+test "a pin holds a field, a counter, or a group's fields without its counters" {
+  lines = """
+    field y at 2 size 1 writer a
+    field z at 3 size 1 writer a
+    group g fields x y
+    counter n at 4 size 1 writer a guards g
+    """
+
+  (statements, expected) =
+    each(("pin x", "x"), ("pin z n", "z n"), ("pin g", "x y"), ("pin g x g\npin g", "x y"))
+
+  block = parse("{statements}\n{start}{lines}")
+  expect block.slots.filter(slot => slot.has_pin).map(slot => slot.name).join(" ") == expected
+}
+
+test "refuses a pin with no names, or an unknown one" {
+  expect mistake_in("pin  # x") == "4: expected pin NAME..."
+  expect mistake_in("pin x a") == "4: there's no field, group or counter a"
 }
