@@ -5,7 +5,12 @@ pub type ParticipantId = index of Layout.participants
 pub type SlotId = index of Layout.slots
 pub type ValueId = index of Layout.values
 
-pub data Participant { name: Text, read_width: Width, write_width: Width }
+pub data Participant {
+  name: Text,
+  read_width: Width,
+  write_width: Width,
+  is_frozen: Bool = false,  // It can't be reprogrammed.
+}
 
 // The place of a field or a counter. No two slots of a layout overlap.
 pub data Slot {

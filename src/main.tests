@@ -526,6 +526,103 @@ test "fix names each pinned victim once, with the writer's lowest pinned slot" w
   })
 }
 
+test "fix guards a value that a frozen controller reads whole" with scenarios {
+  input = """
+    participant governor width 4
+    participant scada width 2
+    participant meter width 4
+    field speed at 0 size 4 writer governor
+    field mode at 4 size 1 writer governor readers scada
+    field request at 6 size 2 writer scada readers meter
+    freeze meter
+
+    """
+
+  stdout = input.replace("mode at 4", "mode at 8")
+    + "counter speed_seq at 10 size 2 writer governor guards speed\n"
+  with_tool(() => {
+    fixed = run_command("fix -", input: input)
+    expect (fixed.exit_code, fixed.stdout) == (0, stdout)
+    expect fixed.stderr.contains("Guard speed with speed_seq at bytes 10-11,")
+  })
+}
+
+test "fix refuses a frozen controller's field that a pinned group's writer can undo"
+    with scenarios {
+  input = """
+    participant governor width 4
+    participant scada width 4
+    participant relay width 1
+    field alarm at 0 size 1 writer governor readers scada
+    field mode at 1 size 1 writer governor readers scada
+    field step at 2 size 1 writer governor readers scada
+    field trip at 3 size 1 writer relay readers scada
+    group state fields step mode
+    pin state
+    freeze relay
+
+    """
+
+  stderr = "torn: governor can undo pinned trip when it changes pinned mode\n"
+  with_tool(() => {
+    expect run_command("fix -", input: input) == CommandResult { exit_code: 1, stderr }
+  })
+}
+
+test "fix refuses a frozen writer's wide value, even if it has no hazard" with scenarios {
+  input = """
+    participant relay width 1
+    participant scada width 2
+    field trip_time at 0 size 6 writer relay readers relay
+    freeze relay
+
+    """
+
+  stderr = "torn: trip_time needs a counter that frozen relay can't keep\n"
+  with_tool(() => {
+    expect run_command("fix -", input: input) == CommandResult { exit_code: 1, stderr }
+  })
+}
+
+test "fix refuses a read that's torn for a frozen reader" with scenarios {
+  input = """
+    participant governor width 4
+    participant meter width 4
+    field gate at 3 size 2 writer governor
+    freeze meter
+
+    """
+
+  stderr = "torn: gate needs a counter that frozen meter can't check\n"
+  with_tool(() => {
+    expect run_command("fix -", input: input) == CommandResult { exit_code: 1, stderr }
+  })
+}
+
+test "fix lists every reason by its kind, and says nothing of room" with scenarios {
+  input = """
+    block 8
+    participant governor width 4
+    participant relay width 1
+    field speed at 0 size 4 writer governor
+    field trip_time at 4 size 3 writer relay
+    field mode at 7 size 1 writer governor
+    freeze relay
+
+    """
+
+  stderr = """
+    torn: governor can undo pinned trip_time when it changes pinned mode
+    torn: trip_time needs a counter that frozen relay can't keep
+    torn: speed needs a counter that frozen relay can't check
+
+    """
+
+  with_tool(() => {
+    expect run_command("fix -", input: input) == CommandResult { exit_code: 1, stderr }
+  })
+}
+
 // Returns the first line of each hazard that the model finds.
 fn headlines(block: Layout) -> List<Text> {
   torn = model.torn_reads(block)

@@ -5,7 +5,17 @@ import ./layout { Layout, SlotId }
 pub type Pins = SideTable<SlotId, Bool>
 
 pub fn find(block: Layout) -> Pins {
-  SideTable<SlotId, Bool> { items: block.slots.map(slot => slot.has_pin) }
+  var pinned = SideTable<SlotId, Bool> {
+    items: block.slots.map(slot => slot.has_pin or block.participants[slot.writer].is_frozen),
+  }
+
+  for value in block.values {
+    if value.readers.any(id => block.participants[id].is_frozen) {
+      for id in value.fields + value.counters { pinned[id] = true }
+    }
+  }
+
+  pinned
 }
 
 pub fn are_kept(block: Layout, pinned: Pins, proposal: Layout) -> Bool {

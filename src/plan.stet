@@ -52,18 +52,25 @@ fn arrange_to_fit(block: Layout, pinned: Pins) -> Layout {
   claim if succeeds { rules.keeps_layout(block, result) }
   claim if succeeds { rules.new_counters_take_one_access(result, block.slots.size) }
 
-  reasons = refusals.find(block, pinned)
-  if not reasons.is_empty() { fail Blocked { reasons } }
-
   gathered = bundles.gather(block, pinned)
   obstacles = find_obstacles(block, pinned)
   mended = arrange(block, gathered, obstacles)
-  if mended.used_size() <= block.capacity() { return mended }
+  var smallest_found = mended.used_size()
+  if smallest_found > block.capacity() {
+    // The slots that stayed may have left gaps too small to use, so move all that can be moved.
+    // That may scatter a frozen writer's group, which is no reason to say that it needs a counter.
+    repacked =
+      arrange(block, gathered.map(bundle => Bundle { ..bundle, must_move: true }), obstacles)
+    if refusals.find(block, pinned, repacked).is_empty() {
+      if repacked.used_size() <= block.capacity() { return repacked }
+      smallest_found = min(smallest_found, repacked.used_size())
+    }
+  }
 
-  // The slots that stayed may have left gaps too small to use, so move all that can be moved.
-  repacked = arrange(block, gathered.map(bundle => Bundle { ..bundle, must_move: true }), obstacles)
-  if repacked.used_size() <= block.capacity() { return repacked }
-  fail NoRoom { smallest_found: min(mended.used_size(), repacked.used_size()) }
+  reasons = refusals.find(block, pinned, mended)
+  if not reasons.is_empty() { fail Blocked { reasons } }
+  if smallest_found > block.capacity() { fail NoRoom { smallest_found } }
+  mended
 }
 
 fn find_obstacles(block: Layout, pinned: Pins) -> Obstacles {

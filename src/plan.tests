@@ -174,3 +174,42 @@ test "a group moves as one when a pinned field drives out a part of it" {
 
   expect places(two + lines) == ["x byte 4", "y byte 5", "z byte 2"]
 }
+
+// The group is whole as long as both of its fields are in one of scada's units.
+const shared_group = """
+  participant relay width 1
+  participant pump width 1
+  participant scada width 4
+  group state fields trip flow
+  freeze relay
+
+  """
+
+test "a frozen writer isn't said to need a counter just because packing anew scatters its group" {
+  lines = """
+    field trip at 12 size 1 writer relay readers scada
+    field flow at 13 size 1 writer pump readers scada
+    field head at 0 size 1 writer pump readers scada
+    field mode at 1 size 1 writer scada readers scada
+    field gate at 4 size 1 writer pump readers scada
+    field heat at 8 size 1 writer pump readers scada
+    """
+
+  expect places("block 20\n" + shared_group + lines)[..2] == ["trip byte 12", "flow byte 13"]
+  expect places("block 16\n" + shared_group + lines) fails NoRoom { smallest_found: 20 }
+
+  // It would fit if the relay could keep one.
+  thawed = shared_group.replace("freeze relay", "pin trip")
+  expect places("block 16\n" + thawed + lines).any(place => place.starts_with("state_relay_seq"))
+}
+
+test "packing anew is accepted if it does without the counter that a frozen writer can't keep" {
+  lines = """
+    field trip at 0 size 1 writer relay readers scada
+    field flow at 4 size 1 writer pump readers scada
+    field mode at 5 size 1 writer scada readers scada
+    """
+
+  expect places(shared_group + lines) fails Blocked { .. }
+  expect places("block 8\n" + shared_group + lines) == ["trip byte 0", "flow byte 1", "mode byte 4"]
+}

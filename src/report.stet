@@ -105,6 +105,10 @@ pub fn describe_reason(block: Layout, reason: Reason) -> Text {
       "{block.participants[own.writer].name} can undo pinned {block.slots[victim].name} "
         + "when it changes pinned {own.name}"
     }
+    :cannot_keep(value, writer) => "{block.values[value].name} needs a counter that frozen "
+      + "{block.participants[writer].name} can't keep"
+    :cannot_check(value, reader) => "{block.values[value].name} needs a counter that frozen "
+      + "{block.participants[reader].name} can't check"
   }
 }
 

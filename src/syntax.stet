@@ -14,6 +14,7 @@ table Kind    | form: Str {
   counter     | "counter NAME at OFFSET size BYTES writer PARTICIPANT guards GROUP_OR_FIELD..."
   pin         | "pin NAME..."
   reserve     | "reserve at OFFSET size BYTES"
+  freeze      | "freeze PARTICIPANT..."
 }
 
 type Statement { line: Int, kind: Kind, words: List<Str> }
@@ -77,7 +78,7 @@ fn split_statements(text: Str) -> List<Statement> {
     keyword = words.first() else continue
     kind = Kind.from_name(keyword) else fail Mistake {
       line: at + 1,
-      message: "expected block, participant, field, group, counter, pin or reserve, but found {keyword}",
+      message: "expected block, participant, field, group, counter, pin, reserve or freeze, but found {keyword}",
     }
 
     statements.push(Statement { line: at + 1, kind, words })
@@ -125,6 +126,7 @@ fn Reader.add(edit self, statement: Statement) {
     :counter => @add_counter(statement)
     :pin => @add_pins(statement)
     :reserve => @add_reservation(statement)
+    :freeze => @freeze(statement)
   }
 }
 
@@ -232,6 +234,14 @@ fn Reader.add_reservation(edit self, statement: Statement) {
   [_, "at", offset, "size", size] = statement.words else fail statement.malformed()
   @layout.reserved.push(@bytes(statement, "the reservation", offset, size))
   @reserved_on.push(statement.line)
+}
+
+fn Reader.freeze(edit self, statement: Statement) {
+  [_, _, ..] = statement.words else fail statement.malformed()
+  for name in statement.words[1..] {
+    id = @participant(statement, name)
+    @layout.participants[id].is_frozen = true
+  }
 }
 
 // Reads the eight words that begin both a field and a counter.

@@ -78,7 +78,7 @@ test "accepts a byte-order mark, CR LF and an empty file" {
 
 test "refuses a statement of the wrong form" {
   expect mistake_in("feild y")
-    == "4: expected block, participant, field, group, counter, pin or reserve, but found feild"
+    == "4: expected block, participant, field, group, counter, pin, reserve or freeze, but found feild"
   for line in ["block", "participant c", "field y at 2", "field y at 2 size 1 writer a b"] {
     expect mistake_in(line).starts_with("4: expected {line.cut(' ').0} ")
   }
@@ -182,4 +182,11 @@ test "a pin holds a field, a counter, or a group's fields without its counters" 
 test "refuses a pin with no names, or an unknown one" {
   expect mistake_in("pin  # x") == "4: expected pin NAME..."
   expect mistake_in("pin x a") == "4: there's no field, group or counter a"
+}
+
+test "freezes the participants that are named, however often" {
+  expect parse("freeze b b\n" + start + "freeze b").participants.map(who => who.is_frozen)
+    == [false, true]
+  expect mistake_in("freeze") == "4: expected freeze PARTICIPANT..."
+  expect mistake_in("freeze a x") == "4: there's no participant x"
 }
