@@ -691,10 +691,36 @@ test "check prints the model's hazards, and fix prints a file without any and li
   })
 }
 
+fn constraints(text: Str) -> List<Text> {
+  text.lines().filter(line => line.cut(' ').0 is "pin" | "reserve" | "freeze").map(line => "{line}")
+}
+
+test "pins, reservations and freezes change nothing for check, and stay in the file that fix prints"
+    with scenarios {
+  set_time_limit(120s)
+  with_tool(() => {
+    for seed in 0..200 {
+      Sample { block, text } = samples.draw_constrained(seed)
+      expect run_command("check -", input: text)
+        == run_command("check -", input: samples.draw(seed).text)
+      mended = run_command("fix -", input: text)
+      proposal = plan.propose(block) catch plan.Blocked(e) {
+        expect (mended.exit_code, mended.stdout, mended.stderr.lines().size)
+          == (1, "", e.reasons.size)
+        continue
+      }
+
+      expect mended.exit_code == 0 and syntax.parse(mended.stdout) == proposal
+      expect constraints(mended.stdout) == constraints(text)
+    }
+  })
+}
+
 // Replaces one word of a valid file with another of its words, or with an extreme number.
 test "a damaged file is refused or mended, and never causes a panic" {
-  valid =
-    crowded + "block 16\ngroup g fields speed tripped\ncounter n at 8 size 1 writer relay guards g"
+  valid = crowded
+    + "block 16\ngroup g fields speed tripped\ncounter n at 8 size 1 writer relay guards g"
+    + each("", "\npin tripped\nreserve at 4 size 2", "\nfreeze relay")
   words = valid.replace("\n", " \n ").split(' ').list()
   extremes: List<Str> = ["", "0", "0x", "4294967295", "4294967296", "é"]
   for at in 0..words.size {

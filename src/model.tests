@@ -44,6 +44,47 @@ fn can_undo(own: [Int], width: Int, other: [Int]) -> Bool {
   false
 }
 
+// A pin holds the slot, or a frozen controller writes it or reads it.
+pub fn is_pinned(block: Layout, id: SlotId) -> Bool {
+  if block.slots[id].has_pin { return true }
+  for who: ParticipantId, participant in block.participants {
+    reads = block.values
+      .filter(value => value.readers.has(who))
+      .flat_map(value => value.fields + value.counters)
+    if participant.is_frozen and (block.slots[id].writer == who or reads.has(id)) { return true }
+  }
+
+  false
+}
+
+// Whether `own`'s writer can undo another's update to `other`, as it changes `own`.
+pub fn undoes(block: Layout, own: Slot, other: Slot) -> Bool {
+  own.writer != other.writer
+    and can_undo(addresses(own), block.participants[own.writer].write_width, addresses(other))
+}
+
+// Whether the frozen controllers are safe in a proposal, when they go on as they did in the block.
+// They use the same offsets, and know nothing of any new counter.
+pub fn suits_frozen(block: Layout, proposal: Layout) -> Bool {
+  for who: ParticipantId, participant in block.participants {
+    if not participant.is_frozen { continue }
+    if proposal.slots.filter(slot => slot.writer == who)
+        != block.slots.filter(slot => slot.writer == who) {
+      return false
+    }
+
+    for value in block.values.filter(value => value.readers.has(who)) {
+      if (value.fields + value.counters).any(id => proposal.slots[id] != block.slots[id]) {
+        return false
+      }
+
+      if can_tear(race_for(proposal, value, who)) { return false }
+    }
+  }
+
+  true
+}
+
 // Gives the size of each piece of each counter, in the file's order.
 pub fn counter_pieces(block: Layout) -> Map<Text, List<Int>> {
   var found = Map<Text, List<Int>>()

@@ -22,6 +22,13 @@ fn expect_sound(block: Layout, proposal: Layout) {
 
   expect proposal.slots.all(slot => slot.bytes.end <= block.capacity())
   expect propose(proposal) == proposal
+  expect model.suits_frozen(block, proposal)
+  for id: SlotId, slot in proposal.slots {
+    expect block.reserved.all(
+      bytes => bytes.end <= slot.bytes.start or slot.bytes.end <= bytes.start
+    )
+    if Int(id) < block.slots.size and model.is_pinned(block, id) { expect slot == block.slots[id] }
+  }
 }
 
 test "the model finds no hazard in a proposal, which keeps every field and needs no more change" {
@@ -51,6 +58,72 @@ test "a proposal fits a tight block, or names a size that's enough" {
   }
 
   expect fitted > 50 and refused > 50
+}
+
+test "a proposal is sound around pins, reservations and frozen controllers" {
+  set_time_limit(120s)
+  var changed = 0
+  for seed in 0..10_000 {
+    block = samples.draw_constrained(seed).block
+    proposal = propose(block) catch Blocked(_) { continue }
+
+    // Few layouts with a frozen controller can be mended, so the later seeds only look for those.
+    is_rare = proposal != block and block.participants.any(who => who.is_frozen)
+    if is_rare or seed < 3000 { expect_sound(block, proposal) }
+    if is_rare { changed += 1 }
+  }
+
+  expect changed > 100
+}
+
+test "a proposal fits a tight block around them too, or names a size that's enough" {
+  set_time_limit(120s)
+  var repacked = 0, refused = 0
+  for seed in 3000..4500 {
+    var block = samples.draw_constrained(seed).block
+    size = block.used_size()
+    block.reserved.retain(bytes => bytes.end <= size)
+    roomy = propose(block) catch Blocked(_) { continue }
+    block.block_size = size
+    proposal = propose(block) catch NoRoom(e) {
+      expect e.smallest_found > block.capacity()
+      block.block_size = e.smallest_found
+      expect_sound(block, propose(block))
+      refused += 1
+      continue
+    }
+
+    expect_sound(block, proposal)
+    if roomy.used_size() > block.capacity() { repacked += 1 }
+  }
+
+  expect repacked > 50 and refused > 50
+}
+
+test "a slot moves if a pinned one drives it out, and not for the sake of a pinned value" {
+  for seed in 0..3000 {
+    block = samples.draw_constrained(seed).block
+    proposal = propose(block) catch Blocked(_) { continue }
+    for id: SlotId, slot in block.slots {
+      has_moved = proposal.slots[id] != slot
+      var has_rival = false
+      for other_id: SlotId, other in block.slots {
+        if not model.undoes(block, slot, other) and not model.undoes(block, other, slot) {
+          continue
+        }
+
+        has_rival = true
+        if model.is_pinned(block, other_id) { expect (seed, has_moved) == (seed, true) }
+      }
+
+      is_anchored = block.values.all(
+        value => not value.fields.has(id)
+          or value.fields.any(field => model.is_pinned(block, field))
+      )
+
+      if is_anchored and not has_rival { expect (seed, has_moved) == (seed, false) }
+    }
+  }
 }
 
 test "a layout of any scale gets a proposal that needs no more change" {

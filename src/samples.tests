@@ -29,6 +29,45 @@ pub fn draw(seed: Int) -> Sample {
   Sample { block: draft.block, text }
 }
 
+// Adds pins, reservations and freezes anywhere in the file that `draw` makes of the same seed.
+pub fn draw_constrained(seed: Int) -> Sample {
+  sample = draw(seed)
+  var rng = random.new(seed + 1_000_000), block = copy sample.block, statements = List<Text>()
+  for edit slot in block.slots {
+    if rng.chance(0.85) { continue }
+    slot.has_pin = true
+    statements.push("pin {slot.name}")
+  }
+
+  for value in block.values {
+    if rng.chance(0.9) { continue }
+    for id in value.fields { block.slots[id].has_pin = true }
+    statements.push("pin {value.name}")
+  }
+
+  for edit who in block.participants {
+    if rng.chance(0.85) { continue }
+    who.is_frozen = true
+    statements.push("freeze {who.name}")
+  }
+
+  for _ in 0..rng.below(8) {
+    start = rng.below(block.used_size() + 8)
+    bytes = Span { start, end: start + rng.between(1, 4) }
+    if block.slots.any(slot => slot.bytes.start < bytes.end and start < slot.bytes.end) { continue }
+    block.reserved.push(bytes)
+    statements.push("reserve at {start} size {bytes.end - start}")
+  }
+
+  var text = ""
+  for line in sample.text.split_inclusive('\n') {
+    while not statements.is_empty() and rng.chance(0.3) { text.add(statements.remove(0) + "\n") }
+    text.add(line)
+  }
+
+  Sample { block, text: text + statements.join("\n") }
+}
+
 // Multiplies every width, offset and size, which changes no hazard.
 pub fn scaled(take block: Layout, factor: Int) -> Layout {
   for edit who in block.participants {

@@ -40,6 +40,13 @@ test "reads each drawn file as the layout that it was written from" {
   }
 }
 
+test "reads pins, reservations and freezes wherever they are in a drawn file" {
+  for seed in 0..2000 {
+    sample = samples.draw_constrained(seed)
+    expect (seed, parse(sample.text)) == (seed, sample.block)
+  }
+}
+
 // Unicode lists these as the ways to end a line.
 const line_endings: List<Str> = [
   "\n",

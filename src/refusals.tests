@@ -1,0 +1,90 @@
+import ./layout { Slot }
+import ./model
+import ./plan
+import ./rules
+import ./samples
+
+fn reasons_for(block: Layout) -> List<Reason> {
+  _ = plan.propose(block) catch plan.Blocked(e) { return e.reasons }
+  []
+}
+
+// Gives each pinned victim and each writer that can undo it, with that writer's lowest pinned slot.
+fn expected_losses(block: Layout) -> List<(Text, Text)> {
+  var pinned = List<Slot>(), found = Map<(Text, ParticipantId), Text>()
+  for id: SlotId, slot in block.slots {
+    if model.is_pinned(block, id) { pinned.push(slot) }
+  }
+
+  for own in pinned.sorted_by(slot => slot.bytes.start) {
+    for victim in pinned.filter(victim => model.undoes(block, own, victim)) {
+      _ = found.get_or_insert((victim.name, own.writer), own.name)
+    }
+  }
+
+  found.map((key, name) => (key.0, name)).sorted()
+}
+
+// Gives the counters that frozen writers would get if they could be reprogrammed.
+fn expected_counters(block: Layout) -> List<(Text, Text)> {
+  var thawed = copy block, found = List<(Text, Text)>()
+  for id: SlotId, edit slot in thawed.slots { slot.has_pin = model.is_pinned(block, id) }
+  for edit who in thawed.participants { who.is_frozen = false }
+  proposal = plan.propose(thawed)
+  for at, value in proposal.values {
+    for id in value.counters.filter(id => not block.values[at].counters.has(id)) {
+      who = block.participants[proposal.slots[id].writer]
+      if who.is_frozen { found.push((value.name, who.name)) }
+    }
+  }
+
+  found
+}
+
+test "fix gives every reason that the model has, once, and no other" {
+  set_time_limit(120s)
+  var totals = [0, 0, 0]
+  for seed in 0..5000 {
+    block = samples.draw_constrained(seed).block
+    var losses = List<(Text, Text)>()
+    var unkept = List<(Text, Text)>()
+    var unchecked = List<(Text, Text)>()
+    for reason in reasons_for(block) {
+      match reason {
+        :undoes_pinned(beside, victim) => {
+          expect unkept.is_empty() and unchecked.is_empty()
+          losses.push((block.slots[victim].name, block.slots[beside].name))
+        }
+        :cannot_keep(value, writer) => {
+          expect unchecked.is_empty()
+          unkept.push((block.values[value].name, block.participants[writer].name))
+        }
+        :cannot_check(value, reader) =>
+          unchecked.push((block.values[value].name, block.participants[reader].name))
+      }
+    }
+
+    frozen = block.participants.filter(who => who.is_frozen).map(who => who.name)
+    expect (seed, losses.sorted()) == (seed, expected_losses(block))
+    if losses.is_empty() { expect (seed, unkept) == (seed, expected_counters(block)) }
+    if frozen.is_empty() {
+      expect unkept.is_empty() and unchecked.is_empty()
+    } else {
+      torn = model.torn_reads(block).keys()
+      expect (seed, unchecked) == (seed, torn.filter(((_, reader)) => frozen.has(reader)))
+
+      // Moves can't help a frozen writer's own value, so this holds even if pinned slots clash.
+      for value in block.values {
+        [writer] = block.writers(value) else continue
+        is_exposed = rules.is_too_wide(block, value) or torn.any(((name, _)) => name == value.name)
+        who = block.participants[writer]
+        expect unkept.has((value.name, who.name))
+          == (who.is_frozen and is_exposed and value.counters.is_empty())
+      }
+    }
+
+    totals = [totals[0] + losses.size, totals[1] + unkept.size, totals[2] + unchecked.size]
+  }
+
+  expect totals.all(total => total > 500)
+}
