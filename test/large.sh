@@ -57,3 +57,30 @@ awk '/^counter/ {
 tail -n +5 verdict | cmp - warnings
 "$PROGRAM" fix split > /dev/null 2> changes
 tail -n +2 changes | cmp - warnings
+
+# Prints the packed fields with a byte reserved after every fifth, and with every seventh pinned if
+# the first participant writes it.
+constrained() {
+  packed "$@" | awk '/^field/ {
+    $4 += int(count / 5)
+    if (count % 5 == 4) printf "reserve at %d size 1\n", $4 + $6
+    if (count % 7 == 0 && $8 == "p0") print "pin " $2
+    count++
+  } { print }'
+}
+
+constrained 8 4 2 | mend constrained-pairs
+constrained 64 101 1 | mend constrained-shapes
+
+# Everyone is frozen, and each of 100,000 fields is too wide for its writer and its reader.
+awk 'BEGIN {
+  print "participant a width 2\nparticipant b width 2\nfreeze a b"
+  for (f = 0; f < 100000; f++) printf "field f%d at %d size 4 writer a\n", f, 4 * f
+}' > frozen
+
+code=0
+"$PROGRAM" fix frozen > layout 2> reasons || code=$?
+[ "$code" = 1 ] && [ ! -s layout ] || { echo "frozen: expected a refusal, but got $code"; exit 1; }
+for ending in "a can't keep" "b can't check"; do
+  awk -v ending="$ending" '/^field/ { print "torn: " $2 " needs a counter that frozen " ending }' frozen
+done | cmp - reasons
