@@ -45,7 +45,7 @@ fn check(block: Layout) -> u8 {
 
 // The new layout goes to standard output, and its changes and warnings to standard error.
 fn fix(text: Str, block: Layout) -> u8 {
-  proved require has_fields(block)
+  proved require rules.slots_are_apart(block) and has_fields(block)
 
   proposal = plan.propose(block) catch e {
     match e {

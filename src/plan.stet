@@ -1,5 +1,7 @@
 // Proposes a layout without hazards. It leaves slots where they are if it can, moves the others to
 // the lowest free bytes, and adds counters to the values that moving can't mend.
+part proofs/plan
+
 import ./bundles { Bundle }
 import ./hazards
 import ./layout { Layout, ParticipantId, Slot, SlotId, Value }
@@ -22,6 +24,7 @@ const largest_counter = 4
 // Existing slots keep their ids, and any new counters follow them.
 pub fn propose(block: Layout) -> Layout fails NoRoom | Blocked {
   require block.has_valid_ids()
+  proved require rules.slots_are_apart(block)
   claim if succeeds { result.has_valid_ids() and rules.keeps_layout(block, result) }
   claim if succeeds { rules.writers_are_apart(result) }
   claim if succeeds { rules.wide_values_are_guarded(result) }
@@ -29,6 +32,13 @@ pub fn propose(block: Layout) -> Layout fails NoRoom | Blocked {
   claim if succeeds { rules.has_no_hazard(result) }
   claim if succeeds { rules.slots_are_apart(result) }
   claim if succeeds { rules.reserved_bytes_are_empty(result) }
+  claim if succeeds { rules.keeps_pins(block, result) }
+  claim if succeeds { rules.suits_frozen_writers(block, result) }
+  claim if succeeds { rules.suits_frozen_readers(block, result) }
+  claim if fails Blocked(e) {
+    not e.reasons.is_empty() and refusals.are_true(block, e.reasons)
+  }
+
   claim if succeeds {
     every slot in result.slots { slot.bytes.end <= block.capacity() }
   }
@@ -44,11 +54,20 @@ pub fn propose(block: Layout) -> Layout fails NoRoom | Blocked {
   }
 
   if not hazards.find(proposal).is_empty() { panic("the proposal has a hazard") }
+  proof frozen_writers_are_suited(block, proposal)
+  proof frozen_readers_are_suited(block, proposal)
   proposal
 }
 
 fn arrange_to_fit(block: Layout, pinned: Pins) -> Layout {
   require block.has_valid_ids()
+  proved require rules.slots_are_apart(block) and pins.are_of(block, pinned)
+  claim if fails Blocked(e) {
+    not e.reasons.is_empty() and refusals.are_true(block, e.reasons)
+  }
+
+  claim if succeeds { refusals.needs_no_frozen_counter(block, result) }
+  claim if succeeds { refusals.frozen_reads_are_whole(block) }
   claim if succeeds { rules.keeps_layout(block, result) }
   claim if succeeds { rules.new_counters_take_one_access(result, block.slots.size) }
 

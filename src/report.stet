@@ -99,6 +99,8 @@ pub fn describe_changes(block: Layout, proposal: Layout) -> Text {
 }
 
 pub fn describe_reason(block: Layout, reason: Reason) -> Text {
+  proved require block.has_valid_ids() and refusals.is_true(block, reason)
+
   match reason {
     :undoes_pinned(beside, victim) => {
       own = block.slots[beside]

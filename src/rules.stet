@@ -33,6 +33,57 @@ pub spec fn keeps_value(before: Value, after: Value, first_new_slot: Int) -> Boo
     and every id in after.counters { before.counters.has(id) or Int(id) >= first_new_slot }
 }
 
+// A pin holds the slot, or a frozen controller writes or reads it.
+pub spec fn is_pinned(block: Layout, id: SlotId) -> Bool {
+  block.slots[id].has_pin
+    or block.participants[block.slots[id].writer].is_frozen
+    or any value in block.values { is_read_frozen(block, value, id) }
+}
+
+pub spec fn is_read_frozen(block: Layout, value: Value, id: SlotId) -> Bool {
+  (value.fields.has(id) or value.counters.has(id))
+    and any reader in value.readers { block.participants[reader].is_frozen }
+}
+
+pub spec fn keeps_pins(block: Layout, proposal: Layout) -> Bool {
+  every id: SlotId {
+    if Int(id) < block.slots.size and is_pinned(block, id) { stays(block, proposal, id) }
+  }
+}
+
+pub spec fn stays(block: Layout, proposal: Layout, id: SlotId) -> Bool {
+  proposal.slots[id].bytes == block.slots[id].bytes
+}
+
+// A frozen controller goes on writing where it did, and keeps only the counters that it had.
+pub spec fn suits_frozen_writers(block: Layout, proposal: Layout) -> Bool {
+  (every id: SlotId {
+    if Int(id) < block.slots.size and block.participants[block.slots[id].writer].is_frozen {
+      stays(block, proposal, id)
+    }
+  })
+    and every at, value in proposal.values {
+      every id in value.counters {
+        if block.participants[proposal.slots[id].writer].is_frozen {
+          block.values[at].counters.has(id)
+        }
+      }
+    }
+}
+
+// It goes on reading where it did, and its reads are whole with only the counters that it knew of.
+pub spec fn suits_frozen_readers(block: Layout, proposal: Layout) -> Bool {
+  every value in block.values {
+    every reader in value.readers {
+      if block.participants[reader].is_frozen {
+        (every id in value.fields { stays(block, proposal, id) })
+          and (every id in value.counters { stays(block, proposal, id) })
+          and is_read_whole(proposal, value, reader)
+      }
+    }
+  }
+}
+
 // No read can be torn, and no write can undo another participant's update.
 pub spec fn has_no_hazard(block: Layout) -> Bool {
   reads_are_whole(block) and writers_are_apart(block)
