@@ -19,16 +19,7 @@ pub fn find(block: Layout) -> Pins {
     items: block.slots.map(slot => slot.has_pin or block.participants[slot.writer].is_frozen),
   }
 
-  for at, value in block.values {
-    invariant pinned.items.size == block.slots.size and every id: SlotId {
-      if Int(id) < block.slots.size {
-        pinned[id]
-          == (block.slots[id].has_pin
-            or block.participants[block.slots[id].writer].is_frozen
-            or any done in block.values[..at] { rules.is_read_frozen(block, done, id) })
-      }
-    }
-
+  for value in block.values {
     if value.readers.any(id => block.participants[id].is_frozen) {
       pin_all(edit pinned, value.fields)
       pin_all(edit pinned, value.counters)

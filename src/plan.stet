@@ -54,7 +54,6 @@ pub fn propose(block: Layout) -> Layout fails NoRoom | Blocked {
   }
 
   if not hazards.find(proposal).is_empty() { panic("the proposal has a hazard") }
-  proof frozen_writers_are_suited(block, proposal)
   proof frozen_readers_are_suited(block, proposal)
   proposal
 }

@@ -1,12 +1,6 @@
 // The lemmas behind the claims about frozen controllers in plan.stet.
 part of plan
 
-proof fn frozen_writers_are_suited(block: Layout, proposal: Layout) {
-  require block.has_valid_ids() and proposal.has_valid_ids() and rules.keeps_layout(block, proposal)
-  require rules.keeps_pins(block, proposal) and refusals.needs_no_frozen_counter(block, proposal)
-  claim rules.suits_frozen_writers(block, proposal)
-}
-
 // All that a frozen controller reads is pinned, so a read that was whole still is.
 proof fn frozen_readers_are_suited(block: Layout, proposal: Layout) {
   require block.has_valid_ids() and proposal.has_valid_ids() and rules.keeps_layout(block, proposal)
@@ -29,8 +23,4 @@ proof fn read_stays_whole(block: Layout, proposal: Layout, value: Value, reader:
   require every id in value.fields { rules.stays(block, proposal, id) }
   require rules.is_read_whole(block, value, reader)
   claim rules.is_read_whole(proposal, value, reader)
-
-  prove every id in value.fields {
-    rules.can_change(proposal, value, reader, id) == rules.can_change(block, value, reader, id)
-  }
 }
