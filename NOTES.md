@@ -60,7 +60,8 @@
 - The sizes that `fix` reports run to the end of the last field or counter, rounded up to the widest
   access. Reservations don't count.
 - A value may get a new counter though a frozen controller reads it, if that controller's reads are
-  whole without it. Its read width still limits the counter's size.
+  whole without it. Its read width still limits the counter's size. The printed file doesn't
+  record that the controller ignores that counter, so a later run takes it to use it, and pins it.
 - The counters that a frozen writer "can't keep" are those of the first layout that `fix` tries. If
   only packing anew would need one, the value doesn't, so `fix` refuses for want of room and gives
   the first layout's size.

@@ -34,7 +34,7 @@ it reads. Both commands take `-` for standard input.
 | Exit code | Meaning |
 |-|-|
 | 0 | `check` found no hazard, or `fix` printed a layout |
-| 1 | `check` found a hazard, or `fix` found no layout that fits the block |
+| 1 | `check` found a hazard, or `fix` found no layout that fits the block, the pins and the frozen controllers |
 | 2 | The command line or the file is wrong |
 | 3 | The output couldn't be written |
 
@@ -50,6 +50,23 @@ Numbers are in bytes, up to 2^32, in decimal or with `0x`. A file has to list at
 | `field speed at 0 size 4 writer governor` | A field. Everyone reads it, unless the line ends with `readers NAME...`. |
 | `group head fields upper lower` | Fields that must be seen together. Whoever reads one is taken to read all. |
 | `counter head_seq at 14 size 2 writer gauge guards head` | A counter for one writer's part of one or more groups, or fields that are in no group. |
+| `pin trip head` | Fields and counters that stay at their offsets. A group's name pins its fields, but not its counters. |
+| `reserve at 20 size 4` | Bytes that no field or counter may occupy. Nobody changes them, so rewriting them is no hazard. |
+| `freeze relay meter` | Controllers that can't be reprogrammed. All that they write or read is pinned, with the counters of what they read. They use the counters in the file, but no new ones. |
+
+The last three may be repeated, and reservations may overlap. They don't change what `check` prints
+of a valid file. `fix` works around them: it moves a pinned field's neighbor instead, and guards a
+pinned value that it would have moved. If it can't, it prints no layout and lists every reason, the
+kinds in this order:
+
+    torn: governor can undo pinned trip when it changes pinned mode
+    torn: trip_time needs a counter that frozen relay can't keep
+    torn: gate needs a counter that frozen meter can't check
+
+The first comes once for each victim and writer, with that writer's lowest pinned field or counter
+that does the harm. The second comes for each counter that `fix` would otherwise add for a frozen
+writer, even to a too-wide value with no hazard. The third comes for each torn read that `check`
+reports for a frozen reader.
 
 ## What it assumes of the controllers
 - An access is atomic, starts at a multiple of its width, and takes effect in program order.
@@ -63,23 +80,30 @@ Numbers are in bytes, up to 2^32, in decimal or with `0x`. A file has to list at
 - A counter's lowest byte is its first or its last. The accesses to it may come in any order.
 
 ## How sure it is
-The proofs start from the layout as it was read, and don't cover the wording of examples, changes or
-limits. src/rules.stet, src/examples.stet and src/counters.stet state what they mean by a hazard, an
-example and a piece. They don't rule out that the program stops with an error.
+The proofs start from the layout as it was read, and don't cover the wording of examples, changes,
+limits or reasons. src/rules.stet, src/examples.stet, src/counters.stet and src/refusals.stet state
+what they mean by a hazard, a pin, an example, a piece and a true reason. They don't rule out that
+the program stops with an error.
 
 **Proved,** for every layout:
 - No hazard is missed. `check` finds each value that a reader can get torn, and each field or counter
   whose update another participant can undo. That a counter keeps its writer's fields from being torn
   is taken as given here, and only tested.
 - `check`'s verdict is "No hazards", and its exit code 0, exactly if there's none.
-- A proposal keeps the block's size, the participants, every field and counter with its name, size and
-  writer, and every group with its fields, readers and counters.
+- A proposal keeps the block's size, the participants, the pins and reservations, every field and
+  counter with its name, size and writer, and every group with its fields, readers and counters.
 - A counter that `fix` adds takes a single write, and a single read for each other participant that
   reads what it guards.
 - Each counter's shortest piece is found, in the file's order. That many bytes, at either end of the
   counter, take one write, and one read for each other reader. Turning that size into the printed
   limit, and that the limit is safe, are only tested.
-- A file whose fields or counters overlap is refused.
+- A file whose fields or counters overlap, or are on reserved bytes, is refused.
+- A proposal gives a frozen writer no new counter, and is only made if each frozen reader's reads are
+  whole with the counters that it already has.
+- When `fix` says that a writer can undo a pinned victim, both things that it names are pinned, and
+  the victim is another writer's and in a unit that's rewritten. When it says that a reader can't
+  check a counter, that reader is frozen and can get the value torn. When it says that a writer can't
+  keep one, that writer is frozen. That the value needs the counter is only tested.
 
 **Checked on every run,** before anything is printed. It's proved that no result skips these checks,
 and that they let no bad one through. A result that failed one would stop the program.
@@ -89,7 +113,9 @@ and that they let no bad one through. A result that failed one would stop the pr
 - A proposal never has different writers' fields or counters in a unit that either rewrites whole.
 - In a proposal, a group or field too wide for a single access has a counter for each of its writers.
 - A proposal has no hazard.
-- A proposal's fields and counters don't overlap, and end inside the block.
+- A proposal's fields and counters don't overlap, are off reserved bytes, and end inside the block.
+- A proposal moves nothing that's pinned. It's proved from this that all that a frozen controller
+  writes or reads stays where it was, and that its reads are still whole without any new counter.
 - The file that `fix` prints reads back as that proposal.
 
 **Only tested,** mostly on 200 to 10,000 generated layouts of up to four participants, six fields and
@@ -101,12 +127,19 @@ and that they let no bad one through. A result that failed one would stop the pr
   count, in both byte orders, and with their accesses going up or down. No torn value gets through
   in fewer updates than the limit. Its bytes have two bits, so that every count can be tried.
 - Both commands print the limits that cutting each counter byte by byte gives.
-- The checks above pass. Without a `block` line, `fix` finds a layout, and moves nothing in one that
-  has no hazard. With one, it may refuse a tight block that some layout would fit.
+- The checks above pass. Without a `block` line, `fix` finds a layout unless a pin or a freeze is in
+  the way, and moves nothing in one that has no hazard. With one, it may refuse a tight block that
+  some layout would fit.
+- `fix` gives the model's reasons for refusing, once each and with the kinds in order. Unless pinned
+  things clash, the counters that a frozen writer can't keep are those that `fix` adds once the
+  freezes are replaced by pins.
+- What moves goes to the lowest free bytes that a search of every byte finds. The `pin`, `reserve` and
+  `freeze` lines are printed as they were written.
 - The file is read as it was meant, and a block has to be a whole number of everyone's units.
 - Each hazard is printed once. The printed examples, with their looks at counters, are followed line
   by line on a separate memory, and do what they say.
 - `fix` lists each change that it makes, and how many updates each new counter lasts.
 
 With 100,000 fields and 8 participants, either command takes up to 3 seconds and 250 MB. With 64
-participants and 101 different field sizes, `fix` takes about 5 seconds.
+participants and 101 different field sizes, `fix` takes about 6 seconds, or up to a minute if it
+also has to step over 100,000 separate reservations.
