@@ -1,10 +1,10 @@
 # Notes
 
 ## Open questions
-- Should `fix` look harder before it says that a frozen writer needs a counter? It gives that reason
-  for each counter that it would otherwise add, as the ticket says. For a group with several writers,
-  a person could sometimes do without: by guarding only the other writers, or by moving their fields
-  differently.
+- Should `--share` merge counters of different sizes too? The ticket says that a merged counter has
+  the size of those that it replaces, so it doesn't, and a writer may be left with up to three. A
+  single one would have to be of the smallest size to take one access (rule 8), and could cut a
+  value's limit from 2,147,483,648 updates to 128.
 
 ## Rules that must always hold
 1. Every hazard that I'm shown comes with a sequence of accesses that reproduces it.
@@ -20,6 +20,7 @@
 9. `fix` never moves anything that's pinned, and never puts anything on reserved bytes.
 10. A proposal is safe with my frozen controllers left exactly as they are.
 11. Each reason that `fix` gives for refusing is true.
+12. With `--share`, a value that needs a counter still has one for each of its writers.
 
 ## Other rules
 - A field has one writer, though a group may have fields of several. Fields are whole bytes, so a
@@ -71,6 +72,12 @@
 - A new counter is as wide as its writer's writes or the narrowest reads of its value, whichever is
   less, up to 4 bytes. So with a byte-wide reader, even a 4,096-byte field gets a one-byte counter.
   `fix` never removes one.
+- `fix --share` merges the new counters that have the same writer and the same size. The merged one
+  takes the turn of the first that it replaces, for its bytes and its line. The others take no room,
+  in the first layout that `fix` tries or when it packs anew.
+- New counters are named in the order of their lines, so of two that want one name, the later gets
+  the number, whether it's merged or not. A counter that's replaced takes no name.
+- With `--share`, a frozen writer still gets one "can't keep" line for each value.
 - Fields that overlap, and a block that isn't a whole number of every participant's units, are
   mistakes in the file.
 - A file has no end marker, so one that's cut short after its first field may be read as a smaller
