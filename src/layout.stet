@@ -95,6 +95,16 @@ pub fn Layout.is_guarded(self, value: Value, writer: ParticipantId) -> Bool {
   value.counters.any(id => @slots[id].writer == writer)
 }
 
+// Names the values that each slot guards: the groups and then the lone fields, in the file's order.
+pub fn Layout.guarded_names(self) -> SideTable<SlotId, List<Text>> {
+  var names = SideTable<SlotId, List<Text>>.filled(@slots, [])
+  for value in @values {
+    for id in value.counters { names[id].push(value.name) }
+  }
+
+  names
+}
+
 // Returns all the bytes that are stored when the slot is written.
 pub fn Layout.reach(self, slot: Slot) -> Span {
   slot.bytes.units(@participants[slot.writer].write_width)

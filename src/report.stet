@@ -82,20 +82,26 @@ pub fn describe_changes(block: Layout, proposal: Layout) -> Text {
     if bytes != slot.bytes { text.add("Move {slot.name} from {slot.bytes} to {bytes}.\n") }
   }
 
-  for value in proposal.values {
-    for id in value.counters {
-      if Int(id) < block.slots.size { continue }
-      counter = proposal.slots[id]
-      updates = limit(counter.bytes.size())
-      text.add(
-        "Guard {value.name} with {counter.name} at {counter.bytes}, which repeats after {updates} updates.\n"
-      )
-    }
+  guarded = proposal.guarded_names()
+  for id: SlotId, counter in proposal.slots {
+    if Int(id) < block.slots.size { continue }
+    updates = limit(counter.bytes.size())
+    text.add(
+      "Guard {in_words(guarded[id])} with {counter.name} at {counter.bytes}, which repeats after {updates} updates.\n"
+    )
   }
 
   if text.is_empty() { return "Nothing needs to change.\n" }
   if proposal.slots.size > block.slots.size { text.add(protocol(proposal)) }
   text + "The new layout takes {proposal.used_size().with_noun("byte")}.\n"
+}
+
+// Lists some names as a sentence does: "gate, speed and power".
+fn in_words(names: [Text]) -> Text {
+  require not names.is_empty()
+
+  last = names.size - 1
+  if last == 0 { names[0] } else { "{names[..last].join(", ")} and {names[last]}" }
 }
 
 pub fn describe_reason(block: Layout, reason: Reason) -> Text {

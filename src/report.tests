@@ -3,6 +3,7 @@
 import ./hazards
 import ./layout { Participant, Slot }
 import ./samples
+import ./syntax
 
 // A line of an example. `notes` has what it says in each watched byte's column.
 type Row { who: Text, verb: Text, bytes: List<Int>, notes: List<Text> }
@@ -208,4 +209,24 @@ test "each printed example can be followed, and does the harm that it names" {
 test "a limit is exact up to four bytes, however many more there are" {
   expect [1, 2, 3, 4].map(size => limit(size)) == ["128", "32,768", "8,388,608", "2,147,483,648"]
   expect limit(each(5, 8, 9, 1 << 32)) == "more than 2,147,483,648"
+}
+
+test "a new counter has one line among the changes, however many values it guards" {
+  (guards, listed) =
+    each(("x", "x"), ("y x", "x and y"), ("y x g", "g, x and y"), ("z y x g", "g, x, y and z"))
+
+  text = """
+    participant a width 2
+    field x at 0 size 4 writer a
+    field y at 4 size 4 writer a
+    field z at 8 size 4 writer a
+    field part at 12 size 4 writer a
+    group g fields part
+
+    """
+
+  proposal = syntax.parse(text + "counter n at 16 size 2 writer a guards {guards}")
+  expect describe_changes(syntax.parse(text), proposal).starts_with(
+    "Guard {listed} with n at bytes 16-17, which repeats after 32,768 updates.\nA writer adds"
+  )
 }

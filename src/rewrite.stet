@@ -1,5 +1,5 @@
 // Writes a proposal as an edit of the engineer's own file, so that its comments and order survive.
-import ./layout { Layout, Slot }
+import ./layout { Layout, Slot, SlotId }
 import ./rules
 import ./syntax
 
@@ -30,12 +30,11 @@ pub fn apply(text: Str, block: Layout, proposal: Layout) -> Text {
   for line in body.split_inclusive('\n') { output.add(with_new_offset(line, moved)) }
 
   newline = if text.contains("\r\n") { "\r\n" } else { "\n" }
-  for value in proposal.values {
-    for id in value.counters {
-      if Int(id) < block.slots.size { continue }
-      if not output.ends_with("\n") { output.add(newline) }
-      output.add(counter_line(proposal, proposal.slots[id], value.name) + newline)
-    }
+  guarded = proposal.guarded_names()
+  for id: SlotId, counter in proposal.slots {
+    if Int(id) < block.slots.size { continue }
+    if not output.ends_with("\n") { output.add(newline) }
+    output.add(counter_line(proposal, counter, guarded[id]) + newline)
   }
 
   if not syntax.describes(output, proposal) { panic("the new file isn't read as the proposal") }
@@ -58,7 +57,7 @@ fn with_new_offset(line: Str, moved: Map<Text, Int>) -> Text {
   "{line[..at]}{padded}{line[next..]}"
 }
 
-fn counter_line(block: Layout, counter: Slot, guarded: Str) -> Text {
+fn counter_line(block: Layout, counter: Slot, guarded: [Text]) -> Text {
   "counter {counter.name} at {counter.bytes.start} size {counter.bytes.size()} "
-    + "writer {block.participants[counter.writer].name} guards {guarded}"
+    + "writer {block.participants[counter.writer].name} guards {guarded.join(" ")}"
 }

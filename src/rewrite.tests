@@ -53,6 +53,26 @@ test "a counter goes on a line of its own, with the file's line ending" {
   expect fixed(before) == before + "\r\ncounter x_seq at 8 size 4 writer a guards x\r\n"
 }
 
+test "a new counter's line lists all that it guards, with the groups first" {
+  before = """
+    participant a width 2
+    field x at 0 size 4 writer a
+    field y at 4 size 4 writer a
+    field z at 8 size 4 writer a
+    group g fields z
+
+    """
+
+  counters = """
+    counter n at 14 size 2 writer a guards g y
+    counter m at 12 size 2 writer a guards x
+
+    """
+
+  proposal = syntax.parse(before + counters.replace("g y", "y g"))
+  expect apply(before, syntax.parse(before), proposal) == before + counters
+}
+
 test "the word after the offset stays in its column" {
   moved = Map<Text, Int>.of_pairs([("x", 12)])
   expect with_new_offset("field x at 5   size", moved) == "field x at 12  size"
