@@ -4,7 +4,7 @@ part proofs/plan
 
 import ./bundles { Bundle }
 import ./hazards
-import ./layout { Layout, ParticipantId, Slot, SlotId, Value }
+import ./layout { Layout, ParticipantId, Slot, SlotId, Value, ValueId }
 import ./obstacles { Obstacles }
 import ./pins { Pins }
 import ./refusals { Reason }
@@ -21,8 +21,12 @@ pub data Blocked { reasons: List<Reason> }
 // A counter of this size takes two billion updates to repeat, so a larger one would waste room.
 const largest_counter = 4
 
-// Existing slots keep their ids, and any new counters follow them.
-pub fn propose(block: Layout) -> Layout fails NoRoom | Blocked {
+// A counter that has no bytes yet. `stem` is what it's named after.
+type NewCounter { stem: Text, writer: ParticipantId, size: Int, guarded: List<ValueId> }
+
+// Existing slots keep their ids, and any new counters follow them. With `share`, a writer's new
+// counters of one size are merged.
+pub fn propose(block: Layout, share: Bool = false) -> Layout fails NoRoom | Blocked {
   require block.has_valid_ids()
   proved require rules.slots_are_apart(block)
   claim if succeeds { result.has_valid_ids() and rules.keeps_layout(block, result) }
@@ -44,7 +48,7 @@ pub fn propose(block: Layout) -> Layout fails NoRoom | Blocked {
   }
 
   pinned = pins.find(block)
-  proposal = arrange_to_fit(block, pinned)
+  proposal = arrange_to_fit(block, pinned, share)
   if not pins.are_kept(block, pinned, proposal) { panic("the proposal moves a pinned slot") }
   if not rules.separates_writers(proposal) { panic("the proposal puts two writers in one unit") }
   if not rules.guards_wide_values(proposal) { panic("the proposal leaves a wide value unguarded") }
@@ -58,7 +62,7 @@ pub fn propose(block: Layout) -> Layout fails NoRoom | Blocked {
   proposal
 }
 
-fn arrange_to_fit(block: Layout, pinned: Pins) -> Layout {
+fn arrange_to_fit(block: Layout, pinned: Pins, share: Bool) -> Layout {
   require block.has_valid_ids()
   proved require rules.slots_are_apart(block) and pins.are_of(block, pinned)
   claim if fails Blocked(e) {
@@ -72,13 +76,13 @@ fn arrange_to_fit(block: Layout, pinned: Pins) -> Layout {
 
   gathered = bundles.gather(block, pinned)
   obstacles = find_obstacles(block, pinned)
-  mended = arrange(block, gathered, obstacles)
+  mended = arrange(block, gathered, obstacles, share)
   var smallest_found = mended.used_size()
   if smallest_found > block.capacity() {
     // The slots that stayed may have left gaps too small to use, so move all that can be moved.
     // That may scatter a frozen writer's group, which is no reason to say that it needs a counter.
-    repacked =
-      arrange(block, gathered.map(bundle => Bundle { ..bundle, must_move: true }), obstacles)
+    all_moving = gathered.map(bundle => Bundle { ..bundle, must_move: true })
+    repacked = arrange(block, all_moving, obstacles, share)
     if refusals.find(block, pinned, repacked).is_empty() {
       if repacked.used_size() <= block.capacity() { return repacked }
       smallest_found = min(smallest_found, repacked.used_size())
@@ -100,7 +104,7 @@ fn find_obstacles(block: Layout, pinned: Pins) -> Obstacles {
   Obstacles(block.reserved, tenants)
 }
 
-fn arrange(block: Layout, gathered: [Bundle], obstacles: Obstacles) -> Layout {
+fn arrange(block: Layout, gathered: [Bundle], obstacles: Obstacles, share: Bool) -> Layout {
   require block.has_valid_ids()
   claim rules.keeps_layout(block, result)
   claim rules.new_counters_take_one_access(result, block.slots.size)
@@ -124,7 +128,7 @@ fn arrange(block: Layout, gathered: [Bundle], obstacles: Obstacles) -> Layout {
     }
   }
 
-  add_counters(edit proposal, edit room)
+  add_counters(edit proposal, edit room, share)
   proposal
 }
 
@@ -165,38 +169,55 @@ fn choose_moves(
   (staying, moving)
 }
 
-// Each writer of a value gets its own counter, since two couldn't increment one safely.
-fn add_counters(edit block: Layout, edit room: Space) {
+// Each writer of a value gets its own counter, since two couldn't increment one safely. Counters of
+// different sizes are never merged: the larger could take a reader several accesses, and the
+// smaller would repeat sooner.
+fn choose_counters(block: Layout, share: Bool) -> List<NewCounter> {
+  var counters = List<NewCounter>(), shared_at = Map<(ParticipantId, Int), Size>()
+  for id: ValueId, value in block.values {
+    if not rules.is_too_wide(block, value) and not hazards.can_tear(block, value) { continue }
+    writers = block.writers(value)
+    for writer in writers {
+      if block.is_guarded(value, writer) { continue }
+      size = min(block.narrowest_access(value, writer), largest_counter)
+      writer_name = block.participants[writer].name
+      if shared_at.get((writer, size)) is some(at) {
+        counters[at].stem = writer_name
+        counters[at].guarded.push(id)
+        continue
+      }
+
+      if share { shared_at[(writer, size)] = counters.size }
+      stem = if writers.size == 1 { value.name } else { "{value.name}_{writer_name}" }
+      counters.push(NewCounter { stem, writer, size, guarded: [id] })
+    }
+  }
+
+  counters
+}
+
+fn add_counters(edit block: Layout, edit room: Space, share: Bool) {
   require block.has_valid_ids()
   claim rules.keeps_layout(old block, block)
   claim rules.new_counters_take_one_access(block, (old block).slots.size)
 
   var names = Set.of(block.slots.map(slot => slot.name) + block.values.map(value => value.name))
-  for at in 0..block.values.size {
+  for counter in choose_counters(block, share) {
     invariant rules.keeps_layout(old block, block)
     invariant rules.new_counters_take_one_access(block, (old block).slots.size)
 
-    value = block.values[at]
-    if not rules.is_too_wide(block, value) and not hazards.can_tear(block, value) { continue }
-    writers = block.writers(value)
-    for id in writers {
+    size = counter.size
+    start = room.allocate(Request { writer: writer(block, counter.writer), size, alignment: size })
+    bytes = Span { start, end: start + size }
+    name = new_name(edit names, "{counter.stem}_seq")
+    block.slots.push(Slot { name, bytes, writer: counter.writer })
+    added = SlotId.at(block.slots, block.slots.size - 1)
+    for id in counter.guarded {
       invariant rules.keeps_layout(old block, block)
       invariant rules.new_counters_take_one_access(block, (old block).slots.size)
 
-      if block.is_guarded(value, id) { continue }
-      size = min(block.narrowest_access(value, id), largest_counter)
-      start = room.allocate(Request { writer: writer(block, id), size, alignment: size })
-      bytes = Span { start, end: start + size }
-      proof aligned_counter_takes_one_access(block, value, id, bytes)
-      stem = if writers.size == 1 {
-        value.name
-      } else {
-        "{value.name}_{block.participants[id].name}"
-      }
-
-      name = new_name(edit names, "{stem}_seq")
-      block.slots.push(Slot { name, bytes, writer: id })
-      block.values[at].counters.push(SlotId.at(block.slots, block.slots.size - 1))
+      proof aligned_counter_takes_one_access(block, block.values[id], counter.writer, bytes)
+      block.values[id].counters.push(added)
     }
   }
 }

@@ -286,3 +286,62 @@ test "packing anew is accepted if it does without the counter that a frozen writ
   expect places(shared_group + lines) fails Blocked { .. }
   expect places("block 8\n" + shared_group + lines) == ["trip byte 0", "flow byte 1", "mode byte 4"]
 }
+
+// Describes each counter that's added when they're shared.
+fn shared_counters(text: Str) -> List<Text> {
+  block = syntax.parse(text)
+  proposal = propose(block, share: true)
+  var found = List<Text>()
+  for id: SlotId, slot in proposal.slots {
+    if Int(id) < block.slots.size { continue }
+    guarded = proposal.values.filter(value => value.counters.has(id)).map(value => value.name)
+    found.push("{slot.name} {slot.bytes}: {guarded.join(" ")}")
+  }
+
+  found
+}
+
+const three_widths = """
+  participant plc width 8
+  participant scada width 2
+  participant relay width 1
+
+  """
+
+test "only counters of one size are merged, and a writer's second merged one gets a number" {
+  lines = """
+    field v at 0 size 16 writer plc readers scada
+    field w at 16 size 16 writer plc readers plc
+    field x at 32 size 16 writer plc readers relay
+    field y at 48 size 16 writer plc readers plc
+    field z at 64 size 16 writer plc readers scada
+    """
+
+  expect shared_counters(three_widths + lines)
+    == ["plc_seq bytes 80-81: v z", "plc_seq2 bytes 84-87: w y", "x_seq byte 82: x"]
+}
+
+test "a replaced counter takes no name, and the later of two that want a name gets the number" {
+  lines = """
+    field scada at 0 size 8 writer plc readers scada
+    field plc at 8 size 8 writer plc readers relay
+    field x at 16 size 8 writer plc readers scada
+    field y at 24 size 4 writer scada readers plc
+    field z at 28 size 4 writer scada readers plc
+    """
+
+  expect shared_counters(three_widths + lines)
+    == ["plc_seq bytes 32-33: scada x", "plc_seq2 byte 34: plc", "scada_seq bytes 40-41: y z"]
+}
+
+test "packing anew shares counters too" {
+  lines = """
+    block 16
+    participant a width 4
+    field x at 1 size 6 writer a
+    field y at 9 size 6 writer a
+    """
+
+  expect shared_counters(lines) == ["a_seq bytes 12-15: x y"]
+  expect places(lines) fails NoRoom { smallest_found: 20 }
+}

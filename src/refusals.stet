@@ -106,7 +106,8 @@ fn unkept_counters(block: Layout, proposal: Layout) -> List<Reason> {
 
   var reasons = List<Reason>()
   for at: ValueId, value in proposal.values {
-    for id in value.counters {
+    // A counter that's shared with an earlier value may be out of its writer's turn.
+    for id in value.counters.sorted_by(id => proposal.slots[id].writer) {
       writer = proposal.slots[id].writer
       if Int(id) >= block.slots.size and block.participants[writer].is_frozen {
         reasons.push(:cannot_keep(at, writer))

@@ -3,9 +3,10 @@ import ./model
 import ./plan
 import ./rules
 import ./samples
+import ./syntax
 
-fn reasons_for(block: Layout) -> List<Reason> {
-  _ = plan.propose(block) catch plan.Blocked(e) { return e.reasons }
+fn reasons_for(block: Layout, share: Bool = false) -> List<Reason> {
+  _ = plan.propose(block, share) catch plan.Blocked(e) { return e.reasons }
   []
 }
 
@@ -87,4 +88,26 @@ test "fix gives every reason that the model has, once, and no other" {
   }
 
   expect totals.all(total => total > 500)
+}
+
+test "sharing doesn't change the order of a group's frozen writers" {
+  block = syntax.parse("""
+    participant a width 1
+    participant b width 1
+    field x at 0 size 2 writer b readers b
+    field y at 2 size 2 writer b readers b
+    field z at 4 size 2 writer a readers b
+    group first fields x
+    group second fields y z
+    freeze a b
+    """)
+
+  (a, b) = (ParticipantId(0), ParticipantId(1))
+  (first, second) = (ValueId(0), ValueId(1))
+  expect reasons_for(block, share: each(false, true)) == [
+    :cannot_keep(first, b),
+    :cannot_keep(second, a),
+    :cannot_keep(second, b),
+    :cannot_check(second, b),
+  ]
 }
