@@ -12,10 +12,17 @@ import ./syntax
 
 // Finds values in a shared memory block that could be read half-updated, or lose an update.
 type Command =
-  | check(file: cli.FileOrDash)  // show each hazard, with accesses that reproduce it
-  | fix(file: cli.FileOrDash)    // print the layout with new offsets and counters
+  // show each hazard, with accesses that reproduce it
+  | check(file: cli.FileOrDash)
+  // print the layout with new offsets and counters (--share merges each writer's new ones)
+  | fix(file: cli.FileOrDash, FixOptions)
+
+data FixOptions {
+  share: Bool,  // merge each writer's new counters of the same size into one
+}
 
 Command is cli.Cli
+FixOptions is cli.Cli
 
 const unsafe_layout: u8 = 1
 const bad_input: u8 = 2
@@ -44,10 +51,10 @@ fn check(block: Layout) -> u8 {
 }
 
 // The new layout goes to standard output, and its changes and warnings to standard error.
-fn fix(text: Str, block: Layout) -> u8 {
+fn fix(text: Str, block: Layout, options: FixOptions) -> u8 {
   proved require rules.slots_are_apart(block) and has_fields(block)
 
-  proposal = plan.propose(block) catch e {
+  proposal = plan.propose(block, options.share) catch e {
     match e {
       plan.NoRoom(room) => _ = complain(
         unsafe_layout,
@@ -70,7 +77,7 @@ fn fix(text: Str, block: Layout) -> u8 {
 fn main() -> u8 {
   command = cli.read<Command>("torn") catch e { return cli.report(e) }
   file = match command {
-    :check(named) | :fix(named) => named
+    :check(named) | :fix(named, _) => named
   }
 
   bytes = io.reader_or_stdin(file.path()).read_all() catch e { return complain(bad_input, "{e}") }
@@ -85,7 +92,7 @@ fn main() -> u8 {
 
   match command {
     :check(_) => check(block)
-    :fix(_) => fix(text, block)
+    :fix(_, options) => fix(text, block, options)
   } catch e {
     complain(output_lost, "the output is incomplete: {e}")
   }

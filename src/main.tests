@@ -623,6 +623,135 @@ test "fix lists every reason by its kind, and says nothing of room" with scenari
   })
 }
 
+const two_values = """
+  participant governor width 4
+  participant scada width 2
+  field speed at 0 size 4 writer governor
+  field power at 4 size 4 writer governor
+
+  """
+
+test "fix --share gives a writer's values one counter" with scenarios {
+  stdout = two_values + "counter governor_seq at 8 size 2 writer governor guards speed power\n"
+  stderr = """
+    Guard speed and power with governor_seq at bytes 8-9, which repeats after 32,768 updates.
+    A writer adds 1 to its counter before an update, and 1 after it. A reader reads
+    the counters, the fields and the counters again, and starts over unless each
+    counter was even and unchanged. It has to finish before a counter can repeat.
+    The new layout takes 12 bytes.
+
+    """
+
+  with_tool(() => {
+    expect run_command("fix --share -", input: two_values) == CommandResult { stdout, stderr }
+  })
+}
+
+test "with --share, it's the merged layout that has to fit the block" with scenarios {
+  lines = two_values + """
+    field gate_pos at 8 size 2 writer governor
+    field gate_limit at 10 size 2 writer governor
+    group gate fields gate_pos gate_limit
+
+    """
+
+  input = "block 16\n" + lines
+  stdout = input + "counter governor_seq at 12 size 2 writer governor guards gate speed power\n"
+  stderr = "torn: the smallest safe layout found takes 16 bytes, but the block has 12\n"
+  with_tool(() => {
+    fixed = run_command("fix --share -", input: input)
+    expect (fixed.exit_code, fixed.stdout) == (0, stdout)
+    expect fixed.stderr.lines()[0]
+      == "Guard gate, speed and power with governor_seq at bytes 12-13, which repeats after 32,768 updates."
+    expect run_command("fix -", input: input).exit_code == 1
+    expect run_command("fix --share -", input: "block 12\n" + lines)
+      == CommandResult { exit_code: 1, stderr }
+  })
+}
+
+test "with --share, each writer of a group still has its own counter" with scenarios {
+  input = """
+    participant governor width 2
+    participant exciter width 2
+    participant scada width 2
+    field energy at 0 size 4 writer governor
+    field speed at 4 size 2 writer governor
+    field mvar at 6 size 2 writer exciter
+    field setpoint at 8 size 4 writer scada
+    field limit at 12 size 4 writer scada
+    group point fields speed mvar
+
+    """
+
+  counters = """
+    counter governor_seq at 16 size 2 writer governor guards point energy
+    counter point_exciter_seq at 18 size 2 writer exciter guards point
+    counter scada_seq at 20 size 2 writer scada guards setpoint limit
+
+    """
+
+  with_tool(() => {
+    fixed = run_command("fix --share -", input: input)
+    expect (fixed.exit_code, fixed.stdout) == (0, input + counters)
+    expect fixed.stderr.contains("Guard point with point_exciter_seq at bytes 18-19,")
+  })
+}
+
+test "with --share, a counter in the file keeps its name and guards no more" with scenarios {
+  input = two_values + """
+    field energy at 8 size 8 writer governor
+    counter governor_seq at 16 size 2 writer governor guards speed
+    reserve at 18 size 3
+
+    """
+
+  stdout = input + "counter governor_seq2 at 22 size 2 writer governor guards power energy\n"
+  with_tool(() => {
+    fixed = run_command("fix --share -", input: input)
+    expect (fixed.exit_code, fixed.stdout) == (0, stdout)
+    expect fixed.stderr.contains("Guard power and energy with governor_seq2 at bytes 22-23,")
+  })
+}
+
+test "a merged counter takes its bytes after the fields that move" with scenarios {
+  input = two_values + """
+    field mode at 8 size 1 writer governor
+    field request at 9 size 1 writer scada
+    pin request
+
+    """
+
+  stdout = input.replace("mode at 8", "mode at 12")
+    + "counter governor_seq at 14 size 2 writer governor guards speed power\n"
+  with_tool(() => {
+    fixed = run_command("fix --share -", input: input)
+    expect (fixed.exit_code, fixed.stdout) == (0, stdout)
+    expect fixed.stderr.starts_with("Move mode from byte 8 to byte 12.\n")
+  })
+}
+
+test "with --share, a frozen writer is still refused once for each value" with scenarios {
+  stderr = """
+    torn: speed needs a counter that frozen governor can't keep
+    torn: power needs a counter that frozen governor can't keep
+
+    """
+
+  with_tool(() => {
+    expect run_command("fix --share -", input: two_values + "freeze governor\n")
+      == CommandResult { exit_code: 1, stderr }
+  })
+}
+
+test "check refuses --share, and the help describes it" with scenarios {
+  with_tool(() => {
+    expect run_command("check --share -", input: two_values)
+      == CommandResult { exit_code: 2, stderr: "torn: unknown option --share (see --help)\n" }
+    expect run_command("--help").stdout.contains("--share")
+    expect run_command("fix --help").stdout.contains("--share  merge each writer's new counters")
+  })
+}
+
 // Returns the first line of each hazard that the model finds.
 fn headlines(block: Layout) -> List<Text> {
   torn = model.torn_reads(block)
