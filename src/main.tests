@@ -820,6 +820,29 @@ test "check prints the model's hazards, and fix prints a file without any and li
   })
 }
 
+test "fix --share prints the model's layout, and lists each new counter once with all of its values"
+    with scenarios {
+  set_time_limit(120s)
+  with_tool(() => {
+    for seed in 0..200 {
+      Sample { block, text } = samples.draw(seed)
+      shared = model.with_shared_counters(block, plan.propose(block))
+      mended = run_command("fix --share -", input: text)
+      expect (seed, mended.exit_code, syntax.parse(mended.stdout)) == (seed, 0, shared)
+
+      guards = mended.stderr.lines().filter(line => line.starts_with("Guard "))
+      expect guards.size == shared.slots.size - block.slots.size
+      for at, line in guards {
+        id = SlotId(block.slots.size + at)
+        counter = shared.slots[id]
+        guarded = shared.values.filter(value => value.counters.has(id)).map(value => value.name)
+        expect line.replace(" and ", ", ")
+          .starts_with("Guard {guarded.join(", ")} with {counter.name} at {counter.bytes},")
+      }
+    }
+  })
+}
+
 fn constraints(text: Str) -> List<Text> {
   text.lines().filter(line => line.cut(' ').0 is "pin" | "reserve" | "freeze").map(line => "{line}")
 }

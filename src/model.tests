@@ -1,6 +1,7 @@
 // A slow model of the hardware, which tries every order of the participants' accesses, byte by
 // byte. It reads a Layout's data, and calls none of the program's code to judge one.
 import ./layout { Layout, ParticipantId, Slot, SlotId, Value }
+import ./span { Span }
 import ./syntax
 
 fn addresses(slot: Slot) -> List<Int> {
@@ -83,6 +84,44 @@ pub fn suits_frozen(block: Layout, proposal: Layout) -> Bool {
   }
 
   true
+}
+
+// Merges the new counters of a proposal that has one for each value and writer, as an engineer
+// would. No name in the block may end with _seq.
+pub fn with_shared_counters(block: Layout, proposal: Layout) -> Layout {
+  var shared = Layout { ..block, slots: copy proposal.slots[..block.slots.size] }
+  added =
+    List.filled_by(proposal.slots.size - block.slots.size, at => SlotId(block.slots.size + at))
+  alike = added.group_by(id => (proposal.slots[id].writer, addresses(proposal.slots[id]).size))
+  for (writer, size), replaced in alike {
+    var counter = copy proposal.slots[replaced[0]]
+    if replaced.size > 1 {
+      stem = "{block.participants[writer].name}_seq"
+      taken = shared.slots.count(slot => slot.name.starts_with(stem))
+      counter.name = if taken == 0 { stem } else { "{stem}{taken + 1}" }
+    }
+
+    counter.bytes = Span { start: 0, end: size }
+    while not is_free(shared, counter) {
+      counter.bytes = Span { start: counter.bytes.end, end: counter.bytes.end + size }
+    }
+
+    for at, value in proposal.values {
+      if value.counters.any(id => replaced.has(id)) {
+        shared.values[at].counters.push(SlotId(shared.slots.size))
+      }
+    }
+
+    shared.slots.push(counter)
+  }
+
+  shared
+}
+
+fn is_free(block: Layout, slot: Slot) -> Bool {
+  taken = block.reserved + block.slots.map(other => other.bytes)
+  taken.all(bytes => bytes.end <= slot.bytes.start or slot.bytes.end <= bytes.start)
+    and block.slots.all(other => not undoes(block, slot, other) and not undoes(block, other, slot))
 }
 
 // Gives the size of each piece of each counter, in the file's order.

@@ -345,3 +345,50 @@ test "packing anew shares counters too" {
   expect shared_counters(lines) == ["a_seq bytes 12-15: x y"]
   expect places(lines) fails NoRoom { smallest_found: 20 }
 }
+
+test "sharing gives the layout that merging by hand does, and the model finds no hazard in it" {
+  set_time_limit(120s)
+  var merged = 0, merged_beside_frozen = 0
+  for seed in 0..15_000 {
+    block = if seed < 2000 {
+      samples.draw(seed).block
+    } else {
+      samples.draw_constrained(seed).block
+    }
+
+    // Few layouts with a frozen controller can be mended, so the later seeds only look for those.
+    has_frozen = block.participants.any(who => who.is_frozen)
+    if seed >= 5000 and not has_frozen { continue }
+    separate = propose(block) catch Blocked(_) { continue }
+    proposal = propose(block, share: true)
+    expect (seed, proposal) == (seed, model.with_shared_counters(block, separate))
+    if proposal == separate { continue }
+    expect_sound(block, proposal)
+    merged += 1
+    if has_frozen { merged_beside_frozen += 1 }
+  }
+
+  expect merged > 1000 and merged_beside_frozen > 20
+}
+
+test "a proposal with shared counters fits a tight block, or names a size that's enough" {
+  set_time_limit(120s)
+  var fitted = 0, refused = 0
+  for seed in 5000..7000 {
+    var block = samples.draw(seed).block
+    if propose(block, share: true) == propose(block) { continue }
+    block.block_size = block.used_size()
+    proposal = propose(block, share: true) catch NoRoom(e) {
+      expect e.smallest_found > block.capacity()
+      block.block_size = e.smallest_found
+      expect_sound(block, propose(block, share: true))
+      refused += 1
+      continue
+    }
+
+    expect_sound(block, proposal)
+    fitted += 1
+  }
+
+  expect fitted > 50 and refused > 50
+}

@@ -111,3 +111,10 @@ test "sharing doesn't change the order of a group's frozen writers" {
     :cannot_check(second, b),
   ]
 }
+
+test "without a block line, sharing changes no reason" {
+  for seed in 0..5000 {
+    block = samples.draw_constrained(seed).block
+    expect (seed, reasons_for(block, share: true)) == (seed, reasons_for(block))
+  }
+}
