@@ -2,7 +2,7 @@
 # Checks and fixes layouts that are far larger than a real one, in the shapes that cost the most.
 set -eu
 
-# Expects hazards in the layout on standard input, and none after it's fixed.
+# Expects hazards in the layout on standard input, and none after it's fixed in either way.
 mend() {
   cat > "$1"
   code=0
@@ -10,6 +10,8 @@ mend() {
   [ "$code" = 1 ] || { echo "$1: expected exit code 1, but got $code"; exit 1; }
   "$PROGRAM" fix "$1" > "$1.fixed" 2> /dev/null
   "$PROGRAM" check "$1.fixed" > /dev/null
+  "$PROGRAM" fix --share "$1" > "$1.shared" 2> /dev/null
+  "$PROGRAM" check "$1.shared" > /dev/null
 }
 
 # Prints 100,000 packed fields, with $1 participants, $2 sizes and $3 fields in each group.
@@ -84,3 +86,18 @@ code=0
 for ending in "a can't keep" "b can't check"; do
   awk -v ending="$ending" '/^field/ { print "torn: " $2 " needs a counter that frozen " ending }' frozen
 done | cmp - reasons
+
+code=0
+"$PROGRAM" fix --share frozen > layout 2> shared-reasons || code=$?
+[ "$code" = 1 ] && [ ! -s layout ] || { echo "frozen: expected a refusal, but got $code"; exit 1; }
+cmp reasons shared-reasons
+
+# Once they can be reprogrammed, one counter guards all of those fields.
+grep -v '^freeze' frozen > thawed
+"$PROGRAM" fix --share thawed > layout 2> changes
+awk 'BEGIN {
+  printf "counter a_seq at 400000 size 2 writer a guards"
+  for (f = 0; f < 100000; f++) printf " f%d", f
+  print ""
+}' | cat thawed - | cmp - layout
+grep -q '^Guard f0, f1, .*, f99998 and f99999 with a_seq at bytes 400000-400001,' changes
