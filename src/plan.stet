@@ -173,11 +173,20 @@ fn choose_moves(
 // different sizes are never merged: the larger could take a reader several accesses, and the
 // smaller would repeat sooner.
 fn choose_counters(block: Layout, share: Bool) -> List<NewCounter> {
+  require block.has_valid_ids()
+  claim every counter in result { fits_accesses(block, counter) }
+
   var counters = List<NewCounter>(), shared_at = Map<(ParticipantId, Int), Size>()
   for id: ValueId, value in block.values {
+    invariant every counter in counters { fits_accesses(block, counter) }
+    invariant are_positions(shared_at, counters)
+
     if not rules.is_too_wide(block, value) and not hazards.can_tear(block, value) { continue }
     writers = block.writers(value)
     for writer in writers {
+      invariant every counter in counters { fits_accesses(block, counter) }
+      invariant are_positions(shared_at, counters)
+
       if block.is_guarded(value, writer) { continue }
       size = min(block.narrowest_access(value, writer), largest_counter)
       writer_name = block.participants[writer].name

@@ -36,10 +36,12 @@ pub spec fn are_true(block: Layout, reasons: [Reason]) -> Bool {
 }
 
 pub spec fn needs_no_frozen_counter(block: Layout, proposal: Layout) -> Bool {
-  every value in proposal.values {
-    every id in value.counters {
-      Int(id) < block.slots.size or not block.participants[proposal.slots[id].writer].is_frozen
-    }
+  every value in proposal.values { has_no_frozen_counter(block, proposal, value.counters) }
+}
+
+spec fn has_no_frozen_counter(block: Layout, proposal: Layout, counters: [SlotId]) -> Bool {
+  every id in counters {
+    Int(id) < block.slots.size or not block.participants[proposal.slots[id].writer].is_frozen
   }
 }
 
@@ -106,13 +108,26 @@ fn unkept_counters(block: Layout, proposal: Layout) -> List<Reason> {
 
   var reasons = List<Reason>()
   for at: ValueId, value in proposal.values {
+    invariant reasons.is_empty() == every done in proposal.values[..Int(at)] {
+      has_no_frozen_counter(block, proposal, done.counters)
+    }
+
+    spec before = reasons.size
+
     // A counter that's shared with an earlier value may be out of its writer's turn.
-    for id in value.counters.sorted_by(id => proposal.slots[id].writer) {
+    ids = value.counters.sorted_by(id => proposal.slots[id].writer)
+    for count, id in ids {
+      invariant reasons.size >= before
+      invariant (reasons.size == before) == has_no_frozen_counter(block, proposal, ids[..count])
+
       writer = proposal.slots[id].writer
       if Int(id) >= block.slots.size and block.participants[writer].is_frozen {
         reasons.push(:cannot_keep(at, writer))
       }
     }
+
+    prove has_no_frozen_counter(block, proposal, ids)
+      == has_no_frozen_counter(block, proposal, value.counters)
   }
 
   reasons

@@ -1,5 +1,23 @@
-// The lemmas behind the claims about frozen controllers in plan.stet.
+// The terms and lemmas behind the claims about new counters and frozen controllers in plan.stet.
 part of plan
+
+// It's no wider than its writer's writes, or the reads of anyone else who reads what it guards.
+spec fn fits_accesses(block: Layout, counter: NewCounter) -> Bool {
+  Int(counter.writer) < block.participants.size
+    and counter.size is 1 | 2 | 4
+    and counter.size <= block.participants[counter.writer].write_width
+    and every id in counter.guarded {
+      Int(id) < block.values.size and every reader in block.values[id].readers {
+        reader == counter.writer or counter.size <= block.participants[reader].read_width
+      }
+    }
+}
+
+spec fn are_positions(shared_at: Map<(ParticipantId, Int), Size>, counters: [NewCounter]) -> Bool {
+  every key, at in shared_at {
+    at < counters.size and counters[at].writer == key.0 and counters[at].size == key.1
+  }
+}
 
 // All that a frozen controller reads is pinned, so a read that was whole still is.
 proof fn frozen_readers_are_suited(block: Layout, proposal: Layout) {
