@@ -76,8 +76,18 @@ spec fn is_lost_update(hazard: Hazard, rewriter: ParticipantId, slot: Int) -> Bo
 }
 
 pub fn can_tear(block: Layout, value: Value) -> Bool {
+  require block.has_ids_of(value)
+  claim result or rules.is_always_read_whole(block, value)
+
   parts = unguarded_parts(block, value)
-  value.readers.any(reader => find_split(block, parts, reader) is not none)
+  for count, reader in value.readers {
+    invariant every done in value.readers[..count] { rules.is_read_whole(block, value, done) }
+
+    if find_split(block, parts, reader) is not none { return true }
+    proof one_access_is_whole(block, value, parts, reader)
+  }
+
+  false
 }
 
 // The first and the last byte of some fields.

@@ -32,6 +32,7 @@ pub fn propose(block: Layout, share: Bool = false) -> Layout fails NoRoom | Bloc
   claim if succeeds { result.has_valid_ids() and rules.keeps_layout(block, result) }
   claim if succeeds { rules.writers_are_apart(result) }
   claim if succeeds { rules.wide_values_are_guarded(result) }
+  claim if succeeds { rules.torn_values_are_guarded(block, result) }
   claim if succeeds { rules.new_counters_take_one_access(result, block.slots.size) }
   claim if succeeds { rules.has_no_hazard(result) }
   claim if succeeds { rules.slots_are_apart(result) }
@@ -72,6 +73,7 @@ fn arrange_to_fit(block: Layout, pinned: Pins, share: Bool) -> Layout {
   claim if succeeds { refusals.needs_no_frozen_counter(block, result) }
   claim if succeeds { refusals.frozen_reads_are_whole(block) }
   claim if succeeds { rules.keeps_layout(block, result) }
+  claim if succeeds { rules.torn_values_are_guarded(block, result) }
   claim if succeeds { rules.new_counters_take_one_access(result, block.slots.size) }
 
   gathered = bundles.gather(block, pinned)
@@ -107,6 +109,7 @@ fn find_obstacles(block: Layout, pinned: Pins) -> Obstacles {
 fn arrange(block: Layout, gathered: [Bundle], obstacles: Obstacles, share: Bool) -> Layout {
   require block.has_valid_ids()
   claim rules.keeps_layout(block, result)
+  claim rules.torn_values_are_guarded(block, result)
   claim rules.new_counters_take_one_access(result, block.slots.size)
 
   (staying, moving) = choose_moves(block, gathered, obstacles)
@@ -175,17 +178,21 @@ fn choose_moves(
 fn choose_counters(block: Layout, share: Bool) -> List<NewCounter> {
   require block.has_valid_ids()
   claim every counter in result { fits_accesses(block, counter) }
+  claim every at in 0..block.values.size { is_provided_for(block, result, at) }
 
   var counters = List<NewCounter>(), shared_at = Map<(ParticipantId, Int), Size>()
   for id: ValueId, value in block.values {
     invariant every counter in counters { fits_accesses(block, counter) }
     invariant are_positions(shared_at, counters)
+    invariant every at in 0..Int(id) { is_provided_for(block, counters, at) }
 
     if not rules.is_too_wide(block, value) and not hazards.can_tear(block, value) { continue }
     writers = block.writers(value)
-    for writer in writers {
+    for count, writer in writers {
       invariant every counter in counters { fits_accesses(block, counter) }
       invariant are_positions(shared_at, counters)
+      invariant every at in 0..Int(id) { is_provided_for(block, counters, at) }
+      invariant every done in writers[..count] { will_have_counter(block, counters, Int(id), done) }
 
       if block.is_guarded(value, writer) { continue }
       size = min(block.narrowest_access(value, writer), largest_counter)
@@ -208,12 +215,16 @@ fn choose_counters(block: Layout, share: Bool) -> List<NewCounter> {
 fn add_counters(edit block: Layout, edit room: Space, share: Bool) {
   require block.has_valid_ids()
   claim rules.keeps_layout(old block, block)
+  claim rules.torn_values_are_guarded(old block, block)
   claim rules.new_counters_take_one_access(block, (old block).slots.size)
 
   var names = Set.of(block.slots.map(slot => slot.name) + block.values.map(value => value.name))
-  for counter in choose_counters(block, share) {
+  counters = choose_counters(block, share)
+  for at, counter in counters {
     invariant rules.keeps_layout(old block, block)
     invariant rules.new_counters_take_one_access(block, (old block).slots.size)
+    invariant block.slots[..(old block).slots.size] == (old block).slots[..]
+    invariant every done in counters[..at] { are_guarded(block, done.guarded, done.writer) }
 
     size = counter.size
     start = room.allocate(Request { writer: writer(block, counter.writer), size, alignment: size })
@@ -221,14 +232,18 @@ fn add_counters(edit block: Layout, edit room: Space, share: Bool) {
     name = new_name(edit names, "{counter.stem}_seq")
     block.slots.push(Slot { name, bytes, writer: counter.writer })
     added = SlotId.at(block.slots, block.slots.size - 1)
-    for id in counter.guarded {
+    for count, id in counter.guarded {
       invariant rules.keeps_layout(old block, block)
       invariant rules.new_counters_take_one_access(block, (old block).slots.size)
+      invariant every done in counters[..at] { are_guarded(block, done.guarded, done.writer) }
+      invariant are_guarded(block, counter.guarded[..count], counter.writer)
 
       proof aligned_counter_takes_one_access(block, block.values[id], counter.writer, bytes)
       block.values[id].counters.push(added)
     }
   }
+
+  proof chosen_counters_are_enough(old block, block, counters)
 }
 
 // Widths are powers of two, so no unit of that size or more has an edge inside such a counter.

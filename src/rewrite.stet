@@ -12,6 +12,7 @@ pub fn apply(text: Str, block: Layout, proposal: Layout) -> Text {
   proved require rules.has_no_hazard(proposal) and rules.wide_values_are_guarded(proposal)
   proved require rules.slots_are_apart(proposal) and rules.reserved_bytes_are_empty(proposal)
   proved require block.has_valid_ids() and rules.keeps_pins(block, proposal)
+  proved require rules.torn_values_are_guarded(block, proposal)
   proved require rules.suits_frozen_writers(block, proposal)
     and rules.suits_frozen_readers(block, proposal)
   proved require every slot in proposal.slots { slot.bytes.end <= block.capacity() }

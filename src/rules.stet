@@ -110,6 +110,22 @@ pub spec fn has_counter(block: Layout, value: Value, writer: ParticipantId) -> B
   any counter in value.counters { block.slots[counter].writer == writer }
 }
 
+// A value that could be torn at its new offsets, with only the counters that it had, has a counter
+// for each of its writers.
+pub spec fn torn_values_are_guarded(block: Layout, proposal: Layout) -> Bool {
+  every at, value in block.values {
+    is_always_read_whole(proposal, value) or has_every_counter(proposal, proposal.values[at])
+  }
+}
+
+pub spec fn is_always_read_whole(block: Layout, value: Value) -> Bool {
+  every reader in value.readers { is_read_whole(block, value, reader) }
+}
+
+pub spec fn has_every_counter(block: Layout, value: Value) -> Bool {
+  every field in value.fields { has_counter(block, value, block.slots[field].writer) }
+}
+
 pub spec fn stay_together(block: Layout, reader: ParticipantId, a: Slot, b: Slot) -> Bool {
   are_in_one_unit(a.bytes, b.bytes, block.participants[reader].read_width)
     and if a.writer == b.writer {

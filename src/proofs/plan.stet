@@ -19,6 +19,49 @@ spec fn are_positions(shared_at: Map<(ParticipantId, Int), Size>, counters: [New
   }
 }
 
+spec fn will_have_counter(
+  block: Layout,
+  counters: [NewCounter],
+  value: Int,
+  writer: ParticipantId,
+) -> Bool {
+  rules.has_counter(block, block.values[value], writer) or any counter in counters {
+    counter.writer == writer and any id in counter.guarded { Int(id) == value }
+  }
+}
+
+spec fn is_provided_for(block: Layout, counters: [NewCounter], value: Int) -> Bool {
+  rules.is_always_read_whole(block, block.values[value])
+    or every field in block.values[value].fields {
+      will_have_counter(block, counters, value, block.slots[field].writer)
+    }
+}
+
+spec fn are_guarded(block: Layout, values: [ValueId], writer: ParticipantId) -> Bool {
+  every id in values { rules.has_counter(block, block.values[id], writer) }
+}
+
+proof fn chosen_counters_are_enough(block: Layout, proposal: Layout, counters: [NewCounter]) {
+  require block.has_valid_ids() and proposal.has_valid_ids() and rules.keeps_layout(block, proposal)
+  require proposal.slots[..block.slots.size] == block.slots[..]
+  require every at in 0..block.values.size { is_provided_for(block, counters, at) }
+  require every counter in counters {
+    fits_accesses(block, counter) and are_guarded(proposal, counter.guarded, counter.writer)
+  }
+
+  claim rules.torn_values_are_guarded(block, proposal)
+
+  prove every value in block.values {
+    every reader in value.readers {
+      if rules.is_read_whole(block, value, reader) { rules.is_read_whole(proposal, value, reader) }
+    }
+  } by {
+    if rules.is_read_whole(block, value, reader) {
+      read_stays_whole(block, proposal, value, reader)
+    }
+  }
+}
+
 // All that a frozen controller reads is pinned, so a read that was whole still is.
 proof fn frozen_readers_are_suited(block: Layout, proposal: Layout) {
   require block.has_valid_ids() and proposal.has_valid_ids() and rules.keeps_layout(block, proposal)
