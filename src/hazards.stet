@@ -80,9 +80,7 @@ pub fn can_tear(block: Layout, value: Value) -> Bool {
   claim result or rules.is_always_read_whole(block, value)
 
   parts = unguarded_parts(block, value)
-  for count, reader in value.readers {
-    invariant every done in value.readers[..count] { rules.is_read_whole(block, value, done) }
-
+  for reader in value.readers {
     if find_split(block, parts, reader) is not none { return true }
     proof one_access_is_whole(block, value, parts, reader)
   }

@@ -108,16 +108,11 @@ fn unkept_counters(block: Layout, proposal: Layout) -> List<Reason> {
 
   var reasons = List<Reason>()
   for at: ValueId, value in proposal.values {
-    invariant reasons.is_empty() == every done in proposal.values[..Int(at)] {
-      has_no_frozen_counter(block, proposal, done.counters)
-    }
-
     spec before = reasons.size
 
     // A counter that's shared with an earlier value may be out of its writer's turn.
     ids = value.counters.sorted_by(id => proposal.slots[id].writer)
     for count, id in ids {
-      invariant reasons.size >= before
       invariant (reasons.size == before) == has_no_frozen_counter(block, proposal, ids[..count])
 
       writer = proposal.slots[id].writer
@@ -125,9 +120,6 @@ fn unkept_counters(block: Layout, proposal: Layout) -> List<Reason> {
         reasons.push(:cannot_keep(at, writer))
       }
     }
-
-    prove has_no_frozen_counter(block, proposal, ids)
-      == has_no_frozen_counter(block, proposal, value.counters)
   }
 
   reasons
