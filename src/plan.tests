@@ -346,6 +346,20 @@ test "packing anew shares counters too" {
   expect places(lines) fails NoRoom { smallest_found: 20 }
 }
 
+test "nothing is packed anew if the first layout fits once it's merged, even for a frozen writer" {
+  lines = """
+    block 12
+    field trip at 0 size 1 writer relay readers scada
+    field flow at 11 size 1 writer pump readers scada
+    field x at 1 size 2 writer pump readers scada
+    field y at 3 size 2 writer pump readers scada
+    field z at 5 size 2 writer pump readers scada
+    """
+
+  expect places(shared_group + lines)[..2] == ["trip byte 0", "flow byte 1"]
+  expect shared_counters(shared_group + lines) fails Blocked { reasons: [:cannot_keep(_, _)] }
+}
+
 test "sharing gives the layout that merging by hand does, and the model finds no hazard in it" {
   set_time_limit(120s)
   var merged = 0, merged_beside_frozen = 0
