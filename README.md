@@ -31,6 +31,17 @@ hazard, and doesn't change the exit code.
 then each counter that takes several accesses in the new layout. Don't redirect it to the file that
 it reads. Both commands take `-` for standard input.
 
+`fix` gives each value that it guards a counter of its own. `torn fix --share FILE` merges each
+writer's new counters of the same size, and it's then the merged layout that has to fit the block.
+
+    counter governor_seq at 12 size 2 writer governor guards gate speed power
+
+A merged counter is named WRITER_seq, with a number if that's taken, and lists its groups and then
+its lone fields. It has the size of those that it replaces, and takes the first one's turn for the
+lowest free bytes. An update of any of its values counts toward its limit, and makes a reader of the
+others start over. A new counter that's merged with no other is named as usual, and the counters in
+your file guard just what they did. `check` refuses the option.
+
 | Exit code | Meaning |
 |-|-|
 | 0 | `check` found no hazard, or `fix` printed a layout |
@@ -64,9 +75,15 @@ kinds in this order:
     torn: gate needs a counter that frozen meter can't check
 
 The first comes once for each victim and writer, with that writer's lowest pinned field or counter
-that does the harm. The second comes for each counter that `fix` would otherwise add for a frozen
-writer, even to a too-wide value with no hazard. The third comes for each torn read that `check`
-reports for a frozen reader.
+that does the harm. The second comes for each value that `fix` would otherwise guard with a frozen
+writer's counter, even with `--share`, and even if it's a too-wide value with no hazard. The third
+comes for each torn read that `check` reports for a frozen reader.
+
+`fix` doesn't look for another way before it says that a frozen writer of a group needs a counter.
+If the group has several writers, you can sometimes do without, by guarding only the others or by
+moving their fields differently. Packing anew may happen on such a layout, but `fix` only tries that
+if its first layout doesn't fit. So it can give this reason with `--share`, or for a larger block,
+where it otherwise prints a layout.
 
 ## What it assumes of the controllers
 - An access is atomic, starts at a multiple of its width, and takes effect in program order.
@@ -85,15 +102,18 @@ limits or reasons. src/rules.stet, src/examples.stet, src/counters.stet and src/
 what they mean by a hazard, a pin, an example, a piece and a true reason. They don't rule out that
 the program stops with an error.
 
-**Proved,** for every layout:
+**Proved,** for every layout, with or without `--share`:
 - No hazard is missed. `check` finds each value that a reader can get torn, and each field or counter
   whose update another participant can undo. That a counter keeps its writer's fields from being torn
   is taken as given here, and only tested.
 - `check`'s verdict is "No hazards", and its exit code 0, exactly if there's none.
 - A proposal keeps the block's size, the participants, the pins and reservations, every field and
-  counter with its name, size and writer, and every group with its fields, readers and counters.
+  counter with its name, size and writer, and every group with its fields, readers and counters. A
+  counter that's in the file guards just what it did.
+- If a value could be torn at its new offsets with only the counters that it had, the proposal has a
+  counter for each of its writers.
 - A counter that `fix` adds takes a single write, and a single read for each other participant that
-  reads what it guards.
+  reads anything that it guards.
 - Each counter's shortest piece is found, in the file's order. That many bytes, at either end of the
   counter, take one write, and one read for each other reader. Turning that size into the printed
   limit, and that the limit is safe, are only tested.
@@ -133,6 +153,8 @@ and that they let no bad one through. A result that failed one would stop the pr
 - `fix` gives the model's reasons for refusing, once each and with the kinds in order. Unless pinned
   things clash, the counters that a frozen writer can't keep are those that `fix` adds once the
   freezes are replaced by pins.
+- Without a `block` line, `--share` gives the same reasons, or the layout that a model gets by
+  merging the new counters of each writer and size, with its names, offsets and order.
 - What moves goes to the lowest free bytes that a search of every byte finds. The `pin`, `reserve` and
   `freeze` lines are printed as they were written.
 - The file is read as it was meant, and a block has to be a whole number of everyone's units.
