@@ -97,33 +97,40 @@ where it otherwise prints a layout.
 - A counter's lowest byte is its first or its last. The accesses to it may come in any order.
 
 ## How sure it is
-The proofs start from the layout as it was read, and don't cover the wording of examples, changes,
-limits or reasons. src/rules.stet, src/examples.stet, src/counters.stet and src/refusals.stet state
-what they mean by a hazard, a pin, an example, a piece and a true reason. They don't rule out that
-the program stops with an error.
+The proofs have these limits:
+- They start from the layout as it was read. Reading your file, with who reads what and what each
+  `pin` names, is only tested. So is the wording of examples, changes, limits and reasons.
+- They take it as given that a counter keeps its writer's fields from being torn. That's only tested.
+- They take every reader to use each counter in the file, even a frozen controller. If an earlier
+  `fix` added a counter that a frozen reader didn't need, and you then widen or move what it guards,
+  neither command tells you that this reader can now get it torn.
+- They don't say that `fix` finds a layout, that a refusal for want of room is right, or that it
+  moves and guards no more than it has to. Nor do they rule out that the program stops with an error.
+
+src/rules.stet, src/examples.stet, src/counters.stet and src/refusals.stet state what the proofs mean
+by a hazard, a pin, an example, a piece and a true reason.
 
 **Proved,** for every layout, with or without `--share`:
 - No hazard is missed. `check` finds each value that a reader can get torn, and each field or counter
-  whose update another participant can undo. That a counter keeps its writer's fields from being torn
-  is taken as given here, and only tested.
-- `check`'s verdict is "No hazards", and its exit code 0, exactly if there's none.
+  whose update another participant can undo.
+- `check` says "No hazards", and exits with 0, exactly when there's none.
 - A proposal keeps the block's size, the participants, the pins and reservations, every field and
   counter with its name, size and writer, and every group with its fields, readers and counters. A
   counter that's in the file guards just what it did.
-- If a value could be torn at its new offsets with only the counters that it had, the proposal has a
-  counter for each of its writers.
+- If moving hasn't made a value safe from tearing, the proposal has a counter for each of its
+  writers.
 - A counter that `fix` adds takes a single write, and a single read for each other participant that
   reads anything that it guards.
-- Each counter's shortest piece is found, in the file's order. That many bytes, at either end of the
-  counter, take one write, and one read for each other reader. Turning that size into the printed
-  limit, and that the limit is safe, are only tested.
+- Each counter's shortest piece, which sets its limit, is measured correctly. Turning that size into
+  the printed limit, and that the limit is safe, are only tested.
 - A file whose fields or counters overlap, or are on reserved bytes, is refused.
-- A proposal gives a frozen writer no new counter, and is only made if each frozen reader's reads are
-  whole with the counters that it already has.
-- When `fix` says that a writer can undo a pinned victim, both things that it names are pinned, and
-  the victim is another writer's and in a unit that's rewritten. When it says that a reader can't
-  check a counter, that reader is frozen and can get the value torn. When it says that a writer can't
-  keep one, that writer is frozen. That the value needs the counter is only tested.
+- A proposal gives a frozen writer no new counter, and a frozen reader needs none that it adds.
+- When `fix` says that a writer can undo something pinned, both things that it names are pinned, and
+  changing the one rewrites bytes of the other, which has a different writer.
+- When `fix` says that a reader can't check a counter, that reader is frozen and can get the value
+  torn.
+- When `fix` says that a writer can't keep a counter, that writer is frozen. It isn't proved that the
+  value needs one, and a group with several writers sometimes doesn't, as explained above.
 
 **Checked on every run,** before anything is printed. It's proved that no result skips these checks,
 and that they let no bad one through. A result that failed one would stop the program.
