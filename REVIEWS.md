@@ -71,3 +71,69 @@ README.md or NOTES.md names or allows each of these. I saw them all, and the wor
 
 README.md's 3 seconds for 100,000 fields and 8 participants held with up to 1,000 field sizes. With
 random sizes from 1 to 4,096, a 200 MB block that no station would have, `fix` took 20 seconds.
+
+## 2027-01-07, at ad67668
+One small bug, in groups that are inside other groups. I found no wrong example, lost data or panic.
+
+### What I tried
+These are things that the review above left out.
+- 40,000 random files, many with nested groups, with widths up to 256 bytes. I followed all 175,000
+  printed examples on a separate memory, with their columns and looks at counters.
+- On the same files: shuffling the lines, whether each move and each counter on a narrow value has a
+  cause, whether new counters have the right size and the lowest free bytes, and whether a move lowers
+  a limit. In 8,600 that were refused for room, a block of the size in the message was always enough.
+- 56 control, space and invisible characters in 11 places on a line that moves, with each line ending.
+  Signed and padded numbers, UTF-16, Latin-1, a tail of NULs, and a file cut at every byte.
+- Piping each command's output into another run, with and without its standard error.
+- 100,000 fields with 4,096-byte widths, all pinned, or after 100,000 nested reservations, and 50,000
+  counters on one group. Each run took under 2 seconds.
+
+### Bug: a narrow group gets a needless counter, or is refused, if a group inside it is listed first
+    block 16
+    participant gov width 8
+    participant scada width 8
+    field level at 0 size 2 writer gov
+    field flow at 2 size 2 writer gov
+    field speed at 4 size 4 writer gov
+    field quality at 8 size 1 writer gov
+    field gate at 10 size 2 writer gov
+    field mode at 12 size 1 writer gov
+    field power at 14 size 2 writer gov
+    group reading fields speed quality
+    group status fields speed quality gate mode
+
+**Right answer:** a 16-byte layout with no counter. `status` has one writer, no pin and 8 bytes, so
+one access can reach it, and NOTES.md says that `fix` moves such a value. It allows a guard if shared
+fields "get in the way", but `reading` is wholly inside `status`, so any move that mends `status`
+mends both. README.md says that statements go "in any order", and with the last two lines swapped,
+`fix` does print that layout.
+
+**What `fix` did:** it exited with 1, with or without `--share`.
+
+    torn: the smallest safe layout found takes 24 bytes, but the block has 16
+
+Without the `block` line, it adds `status_seq`, which both controllers then have to be programmed to
+use. That proposal is safe. With the two lines swapped, it again adds no counter.
+
+### More gaps for the owner to decide
+README.md or NOTES.md names or allows each of these. I saw them all, and the worst is first.
+
+1. **With `--share`, a limit can be used up in one scan, and the output reads as it did before.** Give
+   a 4-byte-wide `gov` 128 two-byte fields, and a reader of width 1. Plain `fix` gives each a counter
+   that "repeats after 128 updates", which is 128 scans if `gov` updates each field once in a scan.
+   `--share` gives them all one `gov_seq` that also "repeats after 128 updates", which is now a single
+   scan. Only README.md says that updates of all the values count. Should both commands say so too?
+2. **Moving a counter can cut its limit from 8,388,608 updates to 128.** Here `fix` moves `seq` from
+   one unit to bytes 2-4, across two. It does warn that `seq` takes several accesses, but bytes 4-6
+   were free, and would have kept the limit. Only a size that isn't a power of two can do this.
+   Should a counter that moves be kept in one piece?
+
+       participant a width 4
+       participant b width 4
+       field mode at 0 size 2 writer a
+       field total at 8 size 8 writer a
+       field trip at 16 size 1 writer b
+       counter seq at 17 size 3 writer a guards total
+
+3. **`fix` exits with 0 when its standard error is lost.** With that file and `2> /dev/full`, the list
+   of moves and the warning about `seq` are gone, with no sign of it. Should that be exit code 3?
