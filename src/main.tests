@@ -547,6 +547,38 @@ test "fix guards a value that a frozen controller reads whole" with scenarios {
   })
 }
 
+const frozen_meter = """
+  participant gov width 4
+  participant scada width 2
+  participant meter width 4
+  field speed at 0 size 4 writer gov
+  freeze meter
+
+  """
+
+test "a frozen reader's torn read is reported after a field that fix guarded is widened"
+    with scenarios {
+  stdout = """
+    Torn read: meter can get old and new bytes of speed together.
+      It ends up with the old byte 15 (speed) and the new byte 8 (speed).
+                                                   byte 8 (speed)  byte 15 (speed)
+        1.  gov    writes bytes 8-11               now new
+        2.  meter  reads bytes 8-15 in 2 accesses  gets new        gets old
+        3.  gov    writes bytes 12-15                              now new
+
+    1 hazard. Run `torn fix` for a proposal.
+
+    """
+
+  stderr = "torn: speed needs a counter that frozen meter can't check\n"
+  with_tool(() => {
+    fixed = run_command("fix -", input: frozen_meter)
+    widened = fixed.stdout.replace("at 0 size 4", "at 8 size 8")
+    expect run_command("check -", input: widened) == CommandResult { exit_code: 1, stdout }
+    expect run_command("fix -", input: widened) == CommandResult { exit_code: 1, stderr }
+  })
+}
+
 test "fix refuses a frozen controller's field that a pinned group's writer can undo"
     with scenarios {
   input = """
