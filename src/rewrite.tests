@@ -1,4 +1,6 @@
 import random
+import ./hazards
+import ./model
 import ./plan
 import ./samples
 import ./syntax
@@ -13,6 +15,49 @@ test "the new file reads back as the proposal" {
     text = samples.draw(seed).text
     expect syntax.parse(fixed(text)) == plan.propose(syntax.parse(text))
   }
+}
+
+// Gives a field other bytes, as an engineer would in an editor.
+fn with_field_at(text: Str, name: Str, offset: Int, size: Int) -> Text {
+  text.lines()
+    .map(line => {
+      words = line.words().list()
+      if words is not ["field", _, ..] or words[1] != name { return "{line}" }
+      "field {name} at {offset} size {size} {words[6..].join(" ")}"
+    })
+    .join("\n")
+}
+
+test "after any field of a printed file is edited, each torn read of a frozen controller is found" {
+  set_time_limit(120s)
+  var newly_guarded = 0
+  for seed in 0..20_000 {
+    sample = samples.draw_constrained(seed)
+    frozen = sample.block.participants.filter(who => who.is_frozen).map(who => who.name)
+    if frozen.is_empty() { continue }
+    proposal = plan.propose(sample.block, share: seed % 2 == 0) catch _ { continue }
+    if proposal.slots.size == sample.block.slots.size { continue }
+    printed = apply(sample.text, sample.block, proposal)
+    for field in sample.block.slots.filter(slot => slot.name.starts_with("f")) {
+      edited = syntax.parse(with_field_at(printed, field.name, 1024 - seed % 3, 1 + seed % 5))
+      var found = List<(Text, Text)>()
+      for hazard in hazards.find(edited) {
+        :torn_read(torn) = hazard.harm else continue
+        reader = edited.participants[torn.reader]
+        if reader.is_frozen { found.push((edited.values[torn.value].name, reader.name)) }
+      }
+
+      // A frozen controller uses the counters that it did before fix ran, whatever the file says.
+      real = Layout { ..edited, values: sample.block.values }
+      expected = model.torn_reads(real).keys().filter(((_, reader)) => frozen.has(reader))
+      expect (seed, field.name, found) == (seed, field.name, expected)
+      newly_guarded += edited.values.count(
+        value => expected.any(((name, _)) => name == value.name) and not real.values.has(value)
+      )
+    }
+  }
+
+  expect newly_guarded > 20
 }
 
 const invisible: List<Str> = [
