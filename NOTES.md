@@ -63,6 +63,10 @@
 - A value may get a new counter though a frozen controller reads it, if that controller's reads are
   whole without it. Its read width still limits the counter's size. The printed file doesn't
   record that the controller ignores that counter, so a later run takes it to use it, and pins it.
+- `exempt` may name a counter that the controller writes, or one that guards nothing that it reads.
+  That has no effect.
+- A group that an exempt reader can get torn is like any other that can be, so if it also has a
+  frozen writer without a counter, `fix` gives "can't keep" as well as "can't check".
 - The counters that a frozen writer "can't keep" are those of the first layout that `fix` tries. If
   only packing anew would need one, the value doesn't, so `fix` refuses for want of room and gives
   the first layout's size.

@@ -63,12 +63,13 @@ Numbers are in bytes, up to 2^32, in decimal or with `0x`. A file has to list at
 | `counter head_seq at 14 size 2 writer gauge guards head` | A counter for one writer's part of one or more groups, or fields that are in no group. |
 | `pin trip head` | Fields and counters that stay at their offsets. A group's name pins its fields, but not its counters. |
 | `reserve at 20 size 4` | Bytes that no field or counter may occupy. Nobody changes them, so rewriting them is no hazard. |
-| `freeze relay meter` | Controllers that can't be reprogrammed. All that they write or read is pinned, with the counters of what they read. They use the counters in the file, but no new ones. |
+| `freeze relay meter` | Controllers that can't be reprogrammed. All that they write or read is pinned, with the counters of what they read. They use the counters in the file that they aren't exempt from, but no new ones. |
+| `exempt meter from speed_seq power_seq` | A frozen controller, and counters that it doesn't check. Its reads are judged as if they guarded nothing. Pins and limits aren't affected. |
 
-The last three may be repeated, and reservations may overlap. They don't change what `check` prints
-of a valid file. `fix` works around them: it moves a pinned field's neighbor instead, and guards a
-pinned value that it would have moved. If it can't, it prints no layout and lists every reason, the
-kinds in this order:
+The last four may be repeated, and reservations may overlap. Pins, reservations and freezes don't
+change what `check` prints of a valid file. `fix` works around them: it moves a pinned field's
+neighbor instead, and guards a pinned value that it would have moved. If it can't, it prints no
+layout and lists every reason, the kinds in this order:
 
     torn: governor can undo pinned trip when it changes pinned mode
     torn: trip_time needs a counter that frozen relay can't keep

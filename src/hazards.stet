@@ -79,10 +79,9 @@ pub fn can_tear(block: Layout, value: Value) -> Bool {
   require block.has_ids_of(value)
   claim result or rules.is_always_read_whole(block, value)
 
-  parts = unguarded_parts(block, value)
+  parts = unguarded_parts(block, value, value.counters)
   for reader in value.readers {
-    if find_split(block, parts, reader) is not none { return true }
-    proof one_access_is_whole(block, value, parts, reader)
+    if find_tear(block, value, parts, reader) is not none { return true }
   }
 
   false
@@ -103,11 +102,11 @@ fn Extent.joined(self, other: Extent) -> Extent {
   }
 }
 
-// Returns the extent of each writer's fields in a value. It leaves out the writers that have a
-// counter, since their fields can't change during a read that the reader keeps.
-fn unguarded_parts(block: Layout, value: Value) -> Map<ParticipantId, Extent> {
-  require block.has_ids_of(value)
-  claim covers_unguarded(block, value, result)
+// Returns the extent of each writer's fields in a value. It leaves out the writers of the counters
+// that are checked, since their fields can't change during a read that the reader keeps.
+fn unguarded_parts(block: Layout, value: Value, checked: [SlotId]) -> Map<ParticipantId, Extent> {
+  require block.has_ids_of(value) and checked.all(id => Int(id) < block.slots.size)
+  claim covers_unguarded(block, value, checked, result)
 
   var parts = Map<ParticipantId, Extent>()
   for at, id in value.fields {
@@ -123,13 +122,35 @@ fn unguarded_parts(block: Layout, value: Value) -> Map<ParticipantId, Extent> {
     part = part.joined(extent)
   }
 
-  for id in value.counters {
-    invariant covers_unguarded(block, value, parts)
+  for id in checked {
+    invariant covers_unguarded(block, value, checked, parts)
 
     _ = parts.swap_remove(block.slots[id].writer)
   }
 
   parts
+}
+
+// `usual` has the unguarded parts for a reader that checks all of the value's counters, as most do.
+fn find_tear(
+  block: Layout,
+  value: Value,
+  usual: Map<ParticipantId, Extent>,
+  reader: ParticipantId,
+) -> Split? {
+  proved require block.has_ids_of(value) and Int(reader) < block.participants.size
+  proved require covers_unguarded(block, value, value.counters, usual)
+  claim if result is none { rules.is_read_whole(block, value, reader) }
+
+  if value.counters.all(id => not block.slots[id].exempt.has(reader)) {
+    proof one_access_is_whole(block, value, value.counters, usual, reader)
+    return find_split(block, usual, reader)
+  }
+
+  checked = block.checked_counters(value, reader)
+  parts = unguarded_parts(block, value, checked)
+  proof one_access_is_whole(block, value, checked, parts, reader)
+  find_split(block, parts, reader)
 }
 
 // A read is whole exactly if each other writer's part takes one write, and all take one read.
@@ -168,18 +189,14 @@ fn torn_reads(block: Layout) -> List<Hazard> {
 
   var found = List<Hazard>()
   for id: ValueId, value in block.values {
-    parts = unguarded_parts(block, value)
+    parts = unguarded_parts(block, value, value.counters)
     for count, reader in value.readers {
       invariant every at in 0..Int(id) { has_torn_reads_of(block, found, at) }
       invariant every done in value.readers[..count] {
         rules.is_read_whole(block, value, done) or has_torn_read(found, Int(id), done)
       }
 
-      split = find_split(block, parts, reader) else {
-        proof one_access_is_whole(block, value, parts, reader)
-        continue
-      }
-
+      split = find_tear(block, value, parts, reader) else continue
       match split {
         :in_write(extent) => found.push(read_during_update(block, id, reader, extent))
         :in_read(extent) => found.push(update_during_read(block, id, reader, extent))
@@ -233,7 +250,8 @@ fn read_steps(block: Layout, value: Value, reader: ParticipantId) -> List<Step> 
 }
 
 fn counter_steps(block: Layout, value: Value, reader: ParticipantId) -> List<Step> {
-  steps_for(block, reader, :check, value.counters.filter(id => block.slots[id].writer != reader))
+  checked = block.checked_counters(value, reader)
+  steps_for(block, reader, :check, checked.filter(id => block.slots[id].writer != reader))
 }
 
 // Accesses each unit of these slots once, in ascending order.

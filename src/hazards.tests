@@ -49,6 +49,29 @@ test "reports each read that the model can tear, once, and no other" {
   expect total > 500
 }
 
+test "an exempt reader's torn reads are the model's, and are shown as if it had no such counters" {
+  set_time_limit(120s)
+  var exposed = 0
+  for seed in 0..10_000 {
+    (block, plain) = (samples.draw_exempted(seed).block, samples.draw_constrained(seed).block)
+    if block == plain { continue }
+    expect (seed, reported_tears(block)) == (seed, model.torn_reads(block).keys().sorted())
+    expect (seed, reported_losses(block)) == (seed, reported_losses(plain))
+    for hazard in find(block) {
+      :torn_read(torn) = hazard.harm else continue
+      var unguarded = copy plain
+      unguarded.values[torn.value].counters.retain(
+        id => not block.slots[id].exempt.has(torn.reader)
+      )
+      expect find(unguarded).has(hazard)
+    }
+
+    exposed += find(block).size - find(plain).size
+  }
+
+  expect exposed > 300
+}
+
 test "a layout has the same hazards at any scale" {
   for seed in 0..1000 {
     block = samples.draw(seed).block

@@ -17,7 +17,8 @@ pub data Slot {
   name: Text,
   bytes: Span,
   writer: ParticipantId,
-  has_pin: Bool = false,  // A pin statement names it, or a group that it's in.
+  has_pin: Bool = false,             // A pin statement names it, or a group that it's in.
+  exempt: List<ParticipantId> = [],  // These frozen controllers don't check this counter.
 }
 
 // What a reader has to see whole: a group, or a field that's in no group.
@@ -93,6 +94,11 @@ pub fn Layout.writers(self, value: Value) -> List<ParticipantId> {
 
 pub fn Layout.is_guarded(self, value: Value, writer: ParticipantId) -> Bool {
   value.counters.any(id => @slots[id].writer == writer)
+}
+
+// Returns the counters that this reader checks when it reads the value.
+pub fn Layout.checked_counters(self, value: Value, reader: ParticipantId) -> List<SlotId> {
+  value.counters.filter(id => not @slots[id].exempt.has(reader))
 }
 
 // Names the values that each slot guards: the groups and then the lone fields, in the file's order.

@@ -556,6 +556,29 @@ const frozen_meter = """
 
   """
 
+test "an exemption leaves a counter's limit and its pin as they were" with scenarios {
+  input = """
+    participant gov width 4
+    participant meter width 1
+    participant relay width 1
+    field state at 0 size 1 writer gov readers meter
+    field trip at 4 size 1 writer relay readers relay
+    counter state_seq at 6 size 2 writer gov guards state
+    freeze meter
+    exempt meter from state_seq
+
+    """
+
+  warning = "state_seq takes several accesses, so it may seem to repeat after 128 updates.\n"
+  stdout = input.replace("trip at 4", "trip at 8")
+  with_tool(() => {
+    fixed = run_command("fix -", input: input)
+    expect fixed.stdout == stdout and fixed.stderr.ends_with(warning)
+    expect run_command("check -", input: stdout)
+      == CommandResult { stdout: safe_with_counters + warning }
+  })
+}
+
 test "a frozen reader's torn read is reported after a field that fix guarded is widened"
     with scenarios {
   stdout = """

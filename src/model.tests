@@ -207,6 +207,7 @@ fn race_for(block: Layout, value: Value, reader: ParticipantId) -> Race {
   bytes = List.filled_by(cells.size, at => at)
   var counters = List<Access>()
   for slot in value.counters {
+    if block.slots[slot].exempt.has(reader) { continue }
     counters.push([cells.size])
     cells.push(Cell { address: block.slots[slot].bytes.start, slot })
   }

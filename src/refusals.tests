@@ -26,16 +26,26 @@ fn expected_losses(block: Layout) -> List<(Text, Text)> {
   found.map((key, name) => (key.0, name)).sorted()
 }
 
-// Gives the counters that frozen writers would get if they could be reprogrammed.
+// Gives the counters that frozen writers would get if they could be reprogrammed. Only a frozen
+// reader can be exempt, so a value that one gets torn is added by hand.
 fn expected_counters(block: Layout) -> List<(Text, Text)> {
   var thawed = copy block, found = List<(Text, Text)>()
-  for id: SlotId, edit slot in thawed.slots { slot.has_pin = model.is_pinned(block, id) }
+  for id: SlotId, edit slot in thawed.slots {
+    slot.has_pin = model.is_pinned(block, id)
+    slot.exempt.clear()
+  }
+
   for edit who in thawed.participants { who.is_frozen = false }
   proposal = plan.propose(thawed)
   for at, value in proposal.values {
-    for id in value.counters.filter(id => not block.values[at].counters.has(id)) {
-      who = block.participants[proposal.slots[id].writer]
-      if who.is_frozen { found.push((value.name, who.name)) }
+    exempt = value.counters.flat_map(id => block.slots.get(Int(id))?.exempt else [])
+    is_torn =
+      exempt.any(id => model.torn_reads(block).has((value.name, block.participants[id].name)))
+    for id: ParticipantId, who in block.participants {
+      if not who.is_frozen or block.is_guarded(block.values[at], id) { continue }
+      if proposal.is_guarded(value, id) or (is_torn and block.writers(value).has(id)) {
+        found.push((value.name, who.name))
+      }
     }
   }
 
@@ -45,8 +55,9 @@ fn expected_counters(block: Layout) -> List<(Text, Text)> {
 test "fix gives every reason that the model has, once, and no other" {
   set_time_limit(120s)
   var totals = [0, 0, 0]
-  for seed in 0..5000 {
-    block = samples.draw_constrained(seed).block
+  for seed in 0..7000 {
+    sample = if seed < 5000 { samples.draw_constrained(seed) } else { samples.draw_exempted(seed) }
+    block = sample.block
     var losses = List<(Text, Text)>()
     var unkept = List<(Text, Text)>()
     var unchecked = List<(Text, Text)>()

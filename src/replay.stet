@@ -135,14 +135,14 @@ fn tears_read(block: Layout, steps: [Step], torn: TornRead) -> Bool {
     and (is_one_update or stale_written < fresh_written)
 }
 
-// A participant doesn't race with itself, and a counter would have it read again.
+// A participant doesn't race with itself, and a counter that it checks would have it read again.
 fn is_exposed(block: Layout, torn: TornRead, byte: Byte) -> Bool {
   value = block.values[torn.value]
   slot = block.slots[byte.slot]
   value.fields.has(byte.slot)
     and slot.bytes.has(byte.address)
     and slot.writer != torn.reader
-    and not block.is_guarded(value, slot.writer)
+    and block.checked_counters(value, torn.reader).all(id => block.slots[id].writer != slot.writer)
 }
 
 // Whether `who` reads all of the others' fields, or writes all of its own, in ascending order.

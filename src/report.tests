@@ -121,12 +121,14 @@ fn follow_torn_read(block: Layout, lines: [Str]) {
   value = block.values.first_where(value => value.name == name) else panic("there's no {name}")
   expect value.readers.any(id => block.participants[id].name == reader)
   fields = value.fields.map(id => block.slots[id]).filter(slot => writer_of(block, slot) != reader)
-  counters =
-    value.counters.map(id => block.slots[id]).filter(slot => writer_of(block, slot) != reader)
+  counters = value.counters
+    .map(id => block.slots[id])
+    .filter(slot => writer_of(block, slot) != reader)
+    .filter(slot => slot.exempt.all(id => block.participants[id].name != reader))
   watched = read_heading(block, lines[2]).map(((address, _)) => address)
   rows = read_rows(block, lines[2], lines[3..])
 
-  // The reader reads the whole value once, between two looks at every counter.
+  // The reader reads the whole value once, between two looks at every counter that it checks.
   width = participant(block, reader).read_width
   own_rows = rows.filter(row => row.who == reader)
   turns = own_rows.chunks_by(row => row.verb).map(turn => turn.flat_map(row => row.bytes))
@@ -189,8 +191,8 @@ fn follow_lost_update(block: Layout, lines: [Str]) {
 test "each printed example can be followed, and does the harm that it names" {
   set_time_limit(120s)
   var torn = 0, lost = 0
-  for seed in 0..5000 {
-    block = samples.draw(seed).block
+  for seed in 0..6000 {
+    block = if seed < 5000 { samples.draw(seed).block } else { samples.draw_exempted(seed).block }
     for hazard in hazards.find(block) {
       text = describe_hazard(block, hazard)
       if text.starts_with("Torn") {

@@ -20,6 +20,7 @@ pub spec fn keeps_slots(before: [Slot], after: [Slot]) -> Bool {
     after[at].name == slot.name
       and after[at].writer == slot.writer
       and after[at].has_pin == slot.has_pin
+      and after[at].exempt == slot.exempt
       and size_of(after[at]) == size_of(slot)
   }
 }
@@ -101,9 +102,12 @@ pub spec fn is_read_whole(block: Layout, value: Value, reader: ParticipantId) ->
   }
 }
 
-// A participant doesn't race with itself, and starts over if a writer that has a counter gets in.
+// A participant doesn't race with itself, and starts over if a writer whose counter it checks gets
+// in.
 pub spec fn can_change(block: Layout, value: Value, reader: ParticipantId, field: SlotId) -> Bool {
-  block.slots[field].writer != reader and not has_counter(block, value, block.slots[field].writer)
+  block.slots[field].writer != reader and not any id in value.counters {
+    block.slots[id].writer == block.slots[field].writer and not block.slots[id].exempt.has(reader)
+  }
 }
 
 pub spec fn has_counter(block: Layout, value: Value, writer: ParticipantId) -> Bool {

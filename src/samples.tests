@@ -68,6 +68,29 @@ pub fn draw_constrained(seed: Int) -> Sample {
   Sample { block, text: text + statements.join("\n") }
 }
 
+// Exempts frozen controllers from counters, in the file that `draw_constrained` makes of this seed.
+pub fn draw_exempted(seed: Int) -> Sample {
+  sample = draw_constrained(seed)
+  var rng = random.new(seed + 2_000_000), block = copy sample.block, statements = ""
+  for id: ParticipantId, who in sample.block.participants {
+    var names = List<Text>()
+    for edit slot in block.slots {
+      if not who.is_frozen or not slot.name.starts_with("c") or rng.chance(0.4) { continue }
+      slot.exempt.push(id)
+      names.push(slot.name)
+    }
+
+    for some_names in names.chunks(2) {
+      statements.add("exempt {who.name} from {some_names.join(" ")}\n")
+    }
+  }
+
+  Sample {
+    block,
+    text: if rng.chance(0.5) { statements + sample.text } else { "{sample.text}\n{statements}" },
+  }
+}
+
 // Multiplies every width, offset and size, which changes no hazard.
 pub fn scaled(take block: Layout, factor: Int) -> Layout {
   for edit who in block.participants {

@@ -15,6 +15,7 @@ table Kind    | form: Str {
   pin         | "pin NAME..."
   reserve     | "reserve at OFFSET size BYTES"
   freeze      | "freeze PARTICIPANT..."
+  exempt      | "exempt PARTICIPANT from COUNTER..."
 }
 
 type Statement { line: Int, kind: Kind, words: List<Str> }
@@ -78,7 +79,7 @@ fn split_statements(text: Str) -> List<Statement> {
     keyword = words.first() else continue
     kind = Kind.from_name(keyword) else fail Mistake {
       line: at + 1,
-      message: "expected block, participant, field, group, counter, pin, reserve or freeze, but found {keyword}",
+      message: "expected block, participant, field, group, counter, pin, reserve, freeze or exempt, but found {keyword}",
     }
 
     statements.push(Statement { line: at + 1, kind, words })
@@ -127,6 +128,7 @@ fn Reader.add(edit self, statement: Statement) {
     :pin => @add_pins(statement)
     :reserve => @add_reservation(statement)
     :freeze => @freeze(statement)
+    :exempt => @add_exemptions(statement)
   }
 }
 
@@ -241,6 +243,16 @@ fn Reader.freeze(edit self, statement: Statement) {
   for name in statement.words[1..] {
     id = @participant(statement, name)
     @layout.participants[id].is_frozen = true
+  }
+}
+
+fn Reader.add_exemptions(edit self, statement: Statement) {
+  [_, who, "from", _, ..] = statement.words else fail statement.malformed()
+  id = @participant(statement, who)
+  if not @layout.participants[id].is_frozen { fail statement.mistake("{who} isn't frozen") }
+  for name in statement.words[3..] {
+    counter = @counters.get(name) else fail statement.mistake("there's no counter {name}")
+    @layout.slots[counter].exempt.push_unique(id)
   }
 }
 

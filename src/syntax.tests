@@ -40,9 +40,9 @@ test "reads each drawn file as the layout that it was written from" {
   }
 }
 
-test "reads pins, reservations and freezes wherever they are in a drawn file" {
+test "reads pins, reservations, freezes and exemptions wherever they are in a drawn file" {
   for seed in 0..2000 {
-    sample = samples.draw_constrained(seed)
+    sample = samples.draw_exempted(seed)
     expect (seed, parse(sample.text)) == (seed, sample.block)
   }
 }
@@ -85,7 +85,7 @@ test "accepts a byte-order mark, CR LF and an empty file" {
 
 test "refuses a statement of the wrong form" {
   expect mistake_in("feild y")
-    == "4: expected block, participant, field, group, counter, pin, reserve or freeze, but found feild"
+    == "4: expected block, participant, field, group, counter, pin, reserve, freeze or exempt, but found feild"
   for line in ["block", "participant c", "field y at 2", "field y at 2 size 1 writer a b"] {
     expect mistake_in(line).starts_with("4: expected {line.cut(' ').0} ")
   }
@@ -196,4 +196,19 @@ test "freezes the participants that are named, however often" {
     == [false, true]
   expect mistake_in("freeze") == "4: expected freeze PARTICIPANT..."
   expect mistake_in("freeze a x") == "4: there's no participant x"
+}
+
+test "only a frozen controller is exempted, and only from counters" {
+  lines = "group g fields x\ncounter n at 4 size 1 writer a guards g\nfreeze b\n"
+  block = parse("exempt b from n n\n" + start + lines + "exempt b from n")
+  expect block.slots.map(slot => slot.exempt) == [[], [ParticipantId(1)]]
+  expect mistake_in(lines + "exempt a from n") == "7: a isn't frozen"
+  expect mistake_in(lines + "exempt c from n") == "7: there's no participant c"
+  for name in ["x", "g", "a", "m"] {
+    expect mistake_in(lines + "exempt b from n {name}") == "7: there's no counter {name}"
+  }
+
+  for line in ["exempt", "exempt b", "exempt b from", "exempt b n", "exempt b b from n"] {
+    expect mistake_in(lines + line) == "7: expected exempt PARTICIPANT from COUNTER..."
+  }
 }

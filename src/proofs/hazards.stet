@@ -13,9 +13,15 @@ spec fn covers_slot(parts: Map<ParticipantId, Extent>, slot: Slot) -> Bool {
   parts.get(slot.writer) is some(part) and part.covers(slot.bytes)
 }
 
-spec fn covers_unguarded(block: Layout, value: Value, parts: Map<ParticipantId, Extent>) -> Bool {
+spec fn covers_unguarded(
+  block: Layout,
+  value: Value,
+  checked: [SlotId],
+  parts: Map<ParticipantId, Extent>,
+) -> Bool {
   every id in value.fields {
-    rules.has_counter(block, value, block.slots[id].writer) or covers_slot(parts, block.slots[id])
+    covers_slot(parts, block.slots[id])
+      or any counter in checked { block.slots[counter].writer == block.slots[id].writer }
   }
 }
 
@@ -40,13 +46,19 @@ spec fn takes_one_access(
 proof fn one_access_is_whole(
   block: Layout,
   value: Value,
+  checked: [SlotId],
   parts: Map<ParticipantId, Extent>,
   reader: ParticipantId,
 ) {
   require block.has_ids_of(value) and Int(reader) < block.participants.size
-  require covers_unguarded(block, value, parts) and takes_one_access(block, parts, reader)
-  claim rules.is_read_whole(block, value, reader)
+  require every id in checked {
+    value.counters.has(id) and not block.slots[id].exempt.has(reader)
+  }
 
+  require covers_unguarded(block, value, checked, parts)
+  claim if takes_one_access(block, parts, reader) { rules.is_read_whole(block, value, reader) }
+
+  if not takes_one_access(block, parts, reader) { return }
   prove every a in value.fields {
     every b in value.fields {
       if rules.can_change(block, value, reader, a) and rules.can_change(block, value, reader, b) {
