@@ -21,6 +21,8 @@
 10. A proposal is safe with my frozen controllers left exactly as they are.
 11. Each reason that `fix` gives for refusing is true.
 12. With `--share`, a value that needs a counter still has one for each of its writers.
+13. If a frozen controller can get a value torn, I'm told, even after I edit the fields of a layout
+    that `fix` printed.
 
 ## Other rules
 - A field has one writer, though a group may have fields of several. Fields are whole bytes, so a
@@ -60,9 +62,11 @@
   lets the group be torn, it gets a counter.
 - The sizes that `fix` reports run to the end of the last field or counter, rounded up to the widest
   access. Reservations don't count.
-- A value may get a new counter though a frozen controller reads it, if that controller's reads are
-  whole without it. Its read width still limits the counter's size. The printed file doesn't
-  record that the controller ignores that counter, so a later run takes it to use it, and pins it.
+- A frozen reader's width still limits the size of a new counter that it's exempt from, and a later
+  run pins that counter.
+- `fix` prints one `exempt` line for each frozen controller that reads anything that a new counter
+  guards, in the participants' order. It lists just the new counters of what that controller reads,
+  in their order. The `exempt` lines in the file stay as they are.
 - `exempt` may name a counter that the controller writes, or one that guards nothing that it reads.
   That has no effect.
 - A group that an exempt reader can get torn is like any other that can be, so if it also has a

@@ -31,6 +31,10 @@ hazard, and doesn't change the exit code.
 then each counter that takes several accesses in the new layout. Don't redirect it to the file that
 it reads. Both commands take `-` for standard input.
 
+A value may get a new counter though a frozen controller reads it, if that controller's reads are
+whole without it. After the new counters, `fix` then prints an `exempt` line for that controller, so
+that you're told if a later edit lets it get the value torn.
+
 `fix` gives each value that it guards a counter of its own. `torn fix --share FILE` merges each
 writer's new counters of the same size, and it's then the merged layout that has to fit the block.
 
@@ -102,9 +106,9 @@ The proofs have these limits:
 - They start from the layout as it was read. Reading your file, with who reads what and what each
   `pin` names, is only tested. So is the wording of examples, changes, limits and reasons.
 - They take it as given that a counter keeps its writer's fields from being torn. That's only tested.
-- They take every reader to use each counter in the file, even a frozen controller. If an earlier
-  `fix` added a counter that a frozen reader didn't need, and you then widen or move what it guards,
-  neither command tells you that this reader can now get it torn.
+- They take every reader to use each counter that it isn't exempt from. If you give a frozen
+  controller something new to read, as by adding one of its fields to a guarded group, you have to
+  exempt it from that value's counters yourself.
 - They don't say that `fix` finds a layout, that a refusal for want of room is right, or that it
   moves and guards no more than it has to. Nor do they rule out that the program stops with an error.
 
@@ -125,7 +129,8 @@ by a hazard, a pin, an example, a piece and a true reason.
 - Each counter's shortest piece, which sets its limit, is measured correctly. Turning that size into
   the printed limit, and that the limit is safe, are only tested.
 - A file whose fields or counters overlap, or are on reserved bytes, is refused.
-- A proposal gives a frozen writer no new counter, and a frozen reader needs none that it adds.
+- A proposal gives a frozen writer no new counter, and a frozen reader needs none that it adds. Each
+  frozen reader is exempt from the new counters of what it reads.
 - When `fix` says that a writer can undo something pinned, both things that it names are pinned, and
   changing the one rewrites bytes of the other, which has a different writer.
 - When `fix` says that a reader can't check a counter, that reader is frozen and can get the value

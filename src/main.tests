@@ -539,7 +539,7 @@ test "fix guards a value that a frozen controller reads whole" with scenarios {
     """
 
   stdout = input.replace("mode at 4", "mode at 8")
-    + "counter speed_seq at 10 size 2 writer governor guards speed\n"
+    + "counter speed_seq at 10 size 2 writer governor guards speed\nexempt meter from speed_seq\n"
   with_tool(() => {
     fixed = run_command("fix -", input: input)
     expect (fixed.exit_code, fixed.stdout) == (0, stdout)
@@ -596,6 +596,10 @@ test "a frozen reader's torn read is reported after a field that fix guarded is 
   stderr = "torn: speed needs a counter that frozen meter can't check\n"
   with_tool(() => {
     fixed = run_command("fix -", input: frozen_meter)
+    expect fixed.stdout
+      == frozen_meter
+        + "counter speed_seq at 4 size 2 writer gov guards speed\nexempt meter from speed_seq\n"
+    expect fixed.stderr.starts_with("Guard speed with speed_seq at bytes 4-5,")
     widened = fixed.stdout.replace("at 0 size 4", "at 8 size 8")
     expect run_command("check -", input: widened) == CommandResult { exit_code: 1, stdout }
     expect run_command("fix -", input: widened) == CommandResult { exit_code: 1, stderr }

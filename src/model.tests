@@ -112,6 +112,7 @@ pub fn with_shared_counters(block: Layout, proposal: Layout) -> Layout {
       }
     }
 
+    counter.exempt = Set.of(replaced.flat_map(id => proposal.slots[id].exempt)).keys().sorted()
     shared.slots.push(counter)
   }
 

@@ -34,6 +34,10 @@ pub fn propose(block: Layout, share: Bool = false) -> Layout fails NoRoom | Bloc
   claim if succeeds { rules.wide_values_are_guarded(result) }
   claim if succeeds { rules.torn_values_are_guarded(block, result) }
   claim if succeeds { rules.new_counters_take_one_access(result, block.slots.size) }
+  claim if succeeds {
+    rules.new_counters_exempt_frozen_readers(result, block.slots.size)
+  }
+
   claim if succeeds { rules.has_no_hazard(result) }
   claim if succeeds { rules.slots_are_apart(result) }
   claim if succeeds { rules.reserved_bytes_are_empty(result) }
@@ -75,6 +79,9 @@ fn arrange_to_fit(block: Layout, pinned: Pins, share: Bool) -> Layout {
   claim if succeeds { rules.keeps_layout(block, result) }
   claim if succeeds { rules.torn_values_are_guarded(block, result) }
   claim if succeeds { rules.new_counters_take_one_access(result, block.slots.size) }
+  claim if succeeds {
+    rules.new_counters_exempt_frozen_readers(result, block.slots.size)
+  }
 
   gathered = bundles.gather(block, pinned)
   obstacles = find_obstacles(block, pinned)
@@ -111,6 +118,7 @@ fn arrange(block: Layout, gathered: [Bundle], obstacles: Obstacles, share: Bool)
   claim rules.keeps_layout(block, result)
   claim rules.torn_values_are_guarded(block, result)
   claim rules.new_counters_take_one_access(result, block.slots.size)
+  claim rules.new_counters_exempt_frozen_readers(result, block.slots.size)
 
   (staying, moving) = choose_moves(block, gathered, obstacles)
   var proposal = copy block, room = Space(obstacles)
@@ -217,12 +225,14 @@ fn add_counters(edit block: Layout, edit room: Space, share: Bool) {
   claim rules.keeps_layout(old block, block)
   claim rules.torn_values_are_guarded(old block, block)
   claim rules.new_counters_take_one_access(block, (old block).slots.size)
+  claim rules.new_counters_exempt_frozen_readers(block, (old block).slots.size)
 
   var names = Set.of(block.slots.map(slot => slot.name) + block.values.map(value => value.name))
   counters = choose_counters(block, share)
   for at, counter in counters {
     invariant rules.keeps_layout(old block, block)
     invariant rules.new_counters_take_one_access(block, (old block).slots.size)
+    invariant rules.new_counters_exempt_frozen_readers(block, (old block).slots.size)
     invariant block.slots[..(old block).slots.size] == (old block).slots[..]
     invariant every done in counters[..at] { are_guarded(block, done.guarded, done.writer) }
 
@@ -230,11 +240,13 @@ fn add_counters(edit block: Layout, edit room: Space, share: Bool) {
     start = room.allocate(Request { writer: writer(block, counter.writer), size, alignment: size })
     bytes = Span { start, end: start + size }
     name = new_name(edit names, "{counter.stem}_seq")
-    block.slots.push(Slot { name, bytes, writer: counter.writer })
+    exempt = frozen_readers(block, counter.guarded)
+    block.slots.push(Slot { name, bytes, writer: counter.writer, exempt })
     added = SlotId.at(block.slots, block.slots.size - 1)
     for count, id in counter.guarded {
       invariant rules.keeps_layout(old block, block)
       invariant rules.new_counters_take_one_access(block, (old block).slots.size)
+      invariant rules.new_counters_exempt_frozen_readers(block, (old block).slots.size)
       invariant every done in counters[..at] { are_guarded(block, done.guarded, done.writer) }
       invariant are_guarded(block, counter.guarded[..count], counter.writer)
 
@@ -244,6 +256,20 @@ fn add_counters(edit block: Layout, edit room: Space, share: Bool) {
   }
 
   proof chosen_counters_are_enough(old block, block, counters)
+}
+
+// Returns each frozen reader of these values once, in the participants' order.
+fn frozen_readers(block: Layout, ids: [ValueId]) -> List<ParticipantId> {
+  proved require block.has_valid_ids() and every id in ids { Int(id) < block.values.size }
+  claim every id in ids {
+    rules.exempts_frozen_readers(block, block.values[id], result)
+  }
+
+  var readers =
+    ids.flat_map(id => block.values[id].readers.filter(who => block.participants[who].is_frozen))
+  readers.sort()
+  readers.dedup()
+  readers
 }
 
 // Widths are powers of two, so no unit of that size or more has an edge inside such a counter.

@@ -28,6 +28,11 @@ fn expect_sound(block: Layout, proposal: Layout) {
       bytes => bytes.end <= slot.bytes.start or slot.bytes.end <= bytes.start
     )
     if Int(id) < block.slots.size and model.is_pinned(block, id) { expect slot == block.slots[id] }
+    if Int(id) < block.slots.size { continue }
+    for who: ParticipantId, participant in block.participants {
+      reads = proposal.values.any(value => value.counters.has(id) and value.readers.has(who))
+      expect slot.exempt.has(who) == (participant.is_frozen and reads)
+    }
   }
 }
 

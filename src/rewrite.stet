@@ -1,5 +1,5 @@
 // Writes a proposal as an edit of the engineer's own file, so that its comments and order survive.
-import ./layout { Layout, Slot, SlotId }
+import ./layout { Layout, ParticipantId, Slot, SlotId }
 import ./rules
 import ./syntax
 
@@ -15,6 +15,7 @@ pub fn apply(text: Str, block: Layout, proposal: Layout) -> Text {
   proved require rules.torn_values_are_guarded(block, proposal)
   proved require rules.suits_frozen_writers(block, proposal)
     and rules.suits_frozen_readers(block, proposal)
+  proved require rules.new_counters_exempt_frozen_readers(proposal, block.slots.size)
   proved require every slot in proposal.slots { slot.bytes.end <= block.capacity() }
 
   // The engineer gets the file and not the proposal, so those rules have to reach the file.
@@ -31,11 +32,9 @@ pub fn apply(text: Str, block: Layout, proposal: Layout) -> Text {
   for line in body.split_inclusive('\n') { output.add(with_new_offset(line, moved)) }
 
   newline = if text.contains("\r\n") { "\r\n" } else { "\n" }
-  guarded = proposal.guarded_names()
-  for id: SlotId, counter in proposal.slots {
-    if Int(id) < block.slots.size { continue }
+  for line in new_lines(block, proposal) {
     if not output.ends_with("\n") { output.add(newline) }
-    output.add(counter_line(proposal, counter, guarded[id]) + newline)
+    output.add(line + newline)
   }
 
   if not syntax.describes(output, proposal) { panic("the new file isn't read as the proposal") }
@@ -56,6 +55,26 @@ fn with_new_offset(line: Str, moved: Map<Text, Int>) -> Text {
   next = line.skip(at + offset.size, " ")
   padded = if next == at + offset.size { digits } else { "{digits} ".pad_end(next - at) }
   "{line[..at]}{padded}{line[next..]}"
+}
+
+// Declares the new counters, and then which of them each frozen controller doesn't check.
+fn new_lines(block: Layout, proposal: Layout) -> List<Text> {
+  guarded = proposal.guarded_names()
+  var lines = List<Text>()
+  var unchecked = SideTable<ParticipantId, List<Text>>.filled(proposal.participants, [])
+  for id: SlotId, counter in proposal.slots {
+    if Int(id) < block.slots.size { continue }
+    lines.push(counter_line(proposal, counter, guarded[id]))
+    for reader in counter.exempt { unchecked[reader].push(counter.name) }
+  }
+
+  for id: ParticipantId, who in proposal.participants {
+    if not unchecked[id].is_empty() {
+      lines.push("exempt {who.name} from {unchecked[id].join(" ")}")
+    }
+  }
+
+  lines
 }
 
 fn counter_line(block: Layout, counter: Slot, guarded: [Text]) -> Text {

@@ -118,6 +118,41 @@ test "a new counter's line lists all that it guards, with the groups first" {
   expect apply(before, syntax.parse(before), proposal) == before + counters
 }
 
+test "each frozen reader is exempted from just the new counters of what it reads, in their order" {
+  before = """
+    participant gov width 4
+    participant scada width 2
+    participant meter width 4
+    participant logger width 4
+    participant idle width 4
+    field speed at 0 size 4 writer gov readers scada logger
+    field power at 4 size 4 writer gov readers scada logger meter
+    field gate at 8 size 4 writer gov readers scada
+    field head at 12 size 4 writer gov
+    counter head_seq at 16 size 2 writer gov guards head
+    freeze idle logger meter
+    exempt logger from head_seq
+
+    """
+
+  expect fixed(before) == before + """
+    counter speed_seq at 18 size 2 writer gov guards speed
+    counter power_seq at 20 size 2 writer gov guards power
+    counter gate_seq at 22 size 2 writer gov guards gate
+    exempt meter from power_seq
+    exempt logger from speed_seq power_seq
+
+    """
+
+  block = syntax.parse(before)
+  expect apply(before, block, plan.propose(block, share: true)) == before + """
+    counter gov_seq at 18 size 2 writer gov guards speed power gate
+    exempt meter from gov_seq
+    exempt logger from gov_seq
+
+    """
+}
+
 test "the word after the offset stays in its column" {
   moved = Map<Text, Int>.of_pairs([("x", 12)])
   expect with_new_offset("field x at 5   size", moved) == "field x at 12  size"

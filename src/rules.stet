@@ -85,6 +85,23 @@ pub spec fn suits_frozen_readers(block: Layout, proposal: Layout) -> Bool {
   }
 }
 
+// The layout records that no frozen controller checks a new counter, so that later runs know it.
+pub spec fn new_counters_exempt_frozen_readers(proposal: Layout, first_new_slot: Int) -> Bool {
+  every value in proposal.values {
+    every id in value.counters {
+      if Int(id) >= first_new_slot {
+        exempts_frozen_readers(proposal, value, proposal.slots[id].exempt)
+      }
+    }
+  }
+}
+
+pub spec fn exempts_frozen_readers(block: Layout, value: Value, exempt: [ParticipantId]) -> Bool {
+  every reader in value.readers {
+    if block.participants[reader].is_frozen { exempt.has(reader) }
+  }
+}
+
 // No read can be torn, and no write can undo another participant's update.
 pub spec fn has_no_hazard(block: Layout) -> Bool {
   reads_are_whole(block) and writers_are_apart(block)
