@@ -364,6 +364,24 @@ test "fix warns of the counters that are in pieces once they've moved" with scen
   })
 }
 
+test "a three-byte counter that moves stays in one piece" with scenarios {
+  input = """
+    participant a width 4
+    participant b width 4
+    field mode at 0 size 2 writer a
+    field total at 8 size 8 writer a
+    field trip at 16 size 1 writer b
+    counter seq at 17 size 3 writer a guards total
+
+    """
+
+  stdout = input.replace("seq at 17", "seq at 4 ")
+  stderr = "Move seq from bytes 17-19 to bytes 4-6.\nThe new layout takes 20 bytes.\n"
+  with_tool(() => {
+    expect run_command("fix -", input: input) == CommandResult { stdout, stderr }
+  })
+}
+
 test "fix prints no layout if the block is too small" with scenarios {
   stderr = "torn: the smallest safe layout found takes 8 bytes, but the block has 4\n"
   with_tool(() => {
