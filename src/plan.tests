@@ -131,6 +131,29 @@ test "a slot moves if a pinned one drives it out, and not for the sake of a pinn
   }
 }
 
+test "a counter that moves is in one piece if it can be, even when everything is packed anew" {
+  set_time_limit(120s)
+  var odd_sized = 0
+  for seed in 0..10_000 {
+    var block = samples.draw_constrained(seed).block
+    if seed % 2 == 0 { block.block_size = block.used_size() }
+    proposal = propose(block) catch _ { continue }
+    pieces = model.counter_pieces(proposal)
+    for at, slot in block.slots {
+      if proposal.slots[at] == slot or not pieces.has(slot.name) { continue }
+
+      // Every unit begins at 0, so no place suits it better.
+      var best = copy proposal
+      best.slots[at].bytes = Span { start: 0, end: slot.bytes.size() }
+      if model.counter_pieces(best)[slot.name].size > 1 { continue }
+      expect (seed, pieces[slot.name]) == (seed, [slot.bytes.size()])
+      if slot.bytes.size() == 3 { odd_sized += 1 }
+    }
+  }
+
+  expect odd_sized > 50
+}
+
 test "a layout of any scale gets a proposal that needs no more change" {
   for seed in 0..1000 {
     proposal = propose(samples.scaled(samples.draw(seed).block, 1 << (1 + seed % 20)))
