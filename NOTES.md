@@ -55,6 +55,9 @@
 - Whatever is unpinned and shares a rewritten unit with another writer's pinned field or counter
   moves. Among the rest, of two writers in one unit, the one at the lower offset stays. What moves
   goes to the lowest free bytes that suit it, at its natural alignment.
+- A counter that moves goes to the lowest suitable multiple of its size rounded up to a power of two,
+  even if that takes more room, if its writer and each of its readers could access it at once. A
+  larger one keeps its natural alignment, so a move can still lower its limit.
 - Bytes are free unless a field, a counter or a reservation has them.
 - If that doesn't fit the block, `fix` packs everything that's unpinned anew. Its search isn't
   exhaustive, so it may refuse a tight block that a person could pack.

@@ -1,5 +1,6 @@
 // Gathers the fields of each narrow value into a bundle, which a single access reaches wherever
 // it's placed at its alignment.
+import ./counters
 import ./hazards
 import ./layout { Layout, ParticipantId, SlotId, Value }
 import ./pins { Pins }
@@ -17,15 +18,20 @@ pub data Bundle {
 
 // Every slot that isn't pinned is in exactly one of the bundles that this returns.
 pub fn gather(block: Layout, pinned: Pins) -> List<Bundle> {
-  widest = block.widest_access()
+  (widest, counter_widths) = (block.widest_access(), counters.narrowest_accesses(block))
   var bundles = List<Bundle>()
   for id: SlotId, slot in block.slots {
     size = slot.bytes.size()
+    is_narrow_counter = counter_widths[id] is some(width) and size <= width
     bundles.push(Bundle {
       writer: slot.writer,
       members: [Member { slot: id, offset: 0 }],
       size,
-      alignment: min(1 << size.trailing_zeros(), widest),
+      alignment: if is_narrow_counter {
+        one_access_alignment(size)
+      } else {
+        min(1 << size.trailing_zeros(), widest)
+      },
     })
   }
 
@@ -73,8 +79,11 @@ fn merge(bundles: [Bundle], parts: [Size], room: Int) -> Bundle? {
     }
   }
 
-  // At a multiple of this power of two, it can't cross the edge of any unit that could hold it.
-  alignment = 1 << (size - 1).bit_width()
+  alignment = one_access_alignment(size)
   must_move = parts.any(at => bundles[at].must_move)
   Bundle { writer: bundles[parts[0]].writer, members, size, alignment, must_move }
 }
+
+// At a multiple of this power of two, these bytes can't cross the edge of any unit that could hold
+// them.
+fn one_access_alignment(size: Int) -> Int { 1 << (size - 1).bit_width() }

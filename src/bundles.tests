@@ -36,3 +36,10 @@ test "a group with less room is nested in one with more" {
 test "a pinned field is in no bundle, and the rest of its group isn't gathered" {
   expect bundles_of(fields + "group g fields x z\npin x") == ["y+0 /2", "z+0 /1"]
 }
+
+test "a counter is aligned for one access only if all who use it could make one" {
+  (size, guarded, alignment) =
+    each((3, "x", 4), (6, "x", 8), (8, "x", 8), (9, "x", 1), (3, "x z", 1), (6, "z", 2))
+  counter = "counter n at 16 size {size} writer a guards {guarded}"
+  expect bundles_of(fields + counter).last() == "n+0 /{alignment}"
+}

@@ -101,7 +101,7 @@ pub fn measure(block: Layout) -> List<Counter> {
 }
 
 // Widths are powers of two, so a counter's narrowest units have all of the others' edges.
-fn narrowest_accesses(block: Layout) -> SideTable<SlotId, Width?> {
+pub fn narrowest_accesses(block: Layout) -> SideTable<SlotId, Width?> {
   require block.has_valid_ids()
   claim are_in_use(block, result.items)
   claim every value in block.values {

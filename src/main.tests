@@ -342,7 +342,7 @@ test "fix warns of the counters that are in pieces once they've moved" with scen
     counter joined at 3 size 2 writer governor guards energy
     field mode at 9 size 1 writer governor
     field alarm at 12 size 1 writer relay
-    counter parted at 13 size 3 writer governor guards energy
+    counter parted at 13 size 3 writer governor guards energy mode
     field energy at 16 size 8 writer governor readers governor scada
     participant scada width 4
     counter stays at 26 size 4 writer governor guards energy

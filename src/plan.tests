@@ -134,7 +134,7 @@ test "a slot moves if a pinned one drives it out, and not for the sake of a pinn
 test "a counter that moves is in one piece if it can be, even when everything is packed anew" {
   set_time_limit(120s)
   var odd_sized = 0
-  for seed in 0..10_000 {
+  for seed in 0..20_000 {
     var block = samples.draw_constrained(seed).block
     if seed % 2 == 0 { block.block_size = block.used_size() }
     proposal = propose(block) catch _ { continue }
