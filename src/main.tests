@@ -382,6 +382,44 @@ test "a three-byte counter that moves stays in one piece" with scenarios {
   })
 }
 
+test "a group that's inside another gets it no counter, whichever is listed first" with scenarios {
+  fields = """
+    participant gov width 8
+    participant scada width 8
+    field level at 0 size 2 writer gov
+    field flow at 2 size 2 writer gov
+    field speed at 4 size 4 writer gov
+    field quality at 8 size 1 writer gov
+    field gate at 10 size 2 writer gov
+    field mode at 12 size 1 writer gov
+    field power at 14 size 2 writer gov
+
+    """
+
+  moved = """
+    participant gov width 8
+    participant scada width 8
+    field level at 8 size 2 writer gov
+    field flow at 10 size 2 writer gov
+    field speed at 0 size 4 writer gov
+    field quality at 6 size 1 writer gov
+    field gate at 4  size 2 writer gov
+    field mode at 7  size 1 writer gov
+    field power at 12 size 2 writer gov
+
+    """
+
+  inner = "group reading fields speed quality\n"
+  outer = "group status fields speed quality gate mode\n"
+  groups = each(inner + outer, outer + inner)
+  with_tool(() => {
+    fixed = run_command("fix -", input: "block 16\n" + fields + groups)
+    expect (fixed.exit_code, fixed.stdout) == (0, "block 16\n" + moved + groups)
+    expect fixed.stderr.ends_with("The new layout takes 16 bytes.\n")
+    expect not run_command("fix -", input: fields + groups).stdout.contains("counter")
+  })
+}
+
 test "fix prints no layout if the block is too small" with scenarios {
   stderr = "torn: the smallest safe layout found takes 8 bytes, but the block has 4\n"
   with_tool(() => {
