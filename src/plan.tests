@@ -182,6 +182,26 @@ test "a narrow value with one writer gets no counter, unless it shares a field w
   }
 }
 
+// Returns none if the file is refused.
+fn is_outer_guarded(text: Str) -> Bool? {
+  proposal = propose(syntax.parse(text)) catch _ { return none }
+  proposal.values.any(value => value.name == "outer" and not value.counters.is_empty())
+}
+
+test "a group that needs no counter on its own gets none from the groups inside it" {
+  set_time_limit(120s)
+  var unguarded = 0
+  for seed in 0..10_000 {
+    text = samples.draw_nested(seed)
+    alone = text.lines().filter(line => not line.starts_with("group inner")).join("\n")
+    if is_outer_guarded(alone) != false { continue }
+    expect (seed, is_outer_guarded(text)) != (seed, true)
+    unguarded += 1
+  }
+
+  expect unguarded > 3000
+}
+
 const two = "participant a width 4\nparticipant b read 4 write 1\n"
 
 test "a field that straddles two units moves, and so does a second writer's" {

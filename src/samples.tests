@@ -91,6 +91,40 @@ pub fn draw_exempted(seed: Int) -> Sample {
   }
 }
 
+// Has a group `outer` that one access could reach, and up to three inside it. Up to two more groups
+// lie anywhere. Now and then, a field has another writer or a pin.
+pub fn draw_nested(seed: Int) -> Text {
+  var rng = random.new(seed), names = List<Text>(), sizes = Map<Text, Int>(), offset = 0
+  var text = "participant a width 8\nparticipant b width {4 << rng.below(2)}\n"
+  for f in 0..rng.between(5, 9) {
+    (name, size) = ("f{f}", [1, 1, 1, 2, 2, 3, 4][rng.below(7)])
+    writer = if rng.chance(0.9) { "a" } else { "b" }
+    reader = if rng.chance(0.9) { "a" } else { "b" }
+    text.add("field {name} at {offset} size {size} writer {writer} readers c {reader}\n")
+    if rng.chance(0.04) { text.add("pin {name}\n") }
+    sizes[name] = size
+    names.push(name)
+    offset += size + rng.below(2)
+  }
+
+  var outer = rng.sample(names, 6)
+  while outer.sum(name => sizes[name]) > 8 { _ = outer.pop() }
+  var groups: List<Text> = ["group outer fields {outer.join(" ")}"]
+  for g in 0..rng.between(1, 3) {
+    groups.push(
+      "group inner{g} fields {rng.sample(outer, rng.between(1, outer.size - 1)).join(" ")}"
+    )
+  }
+
+  for g in 0..rng.below(3) {
+    groups.push("group other{g} fields {rng.sample(names, 2).join(" ")}")
+  }
+
+  rng.shuffle(edit groups)
+  if rng.chance(0.3) { text.add("block {offset.round_up(8)}\n") }
+  "participant c width 8\n" + text + groups.join("\n")
+}
+
 // Multiplies every width, offset and size, which changes no hazard.
 pub fn scaled(take block: Layout, factor: Int) -> Layout {
   for edit who in block.participants {
