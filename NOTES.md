@@ -50,8 +50,11 @@
   the whole has more than the reads of any reader but its only writer. It then gets a guard, even if
   `check` finds no hazard, as when nobody else reads it.
 - `fix` moves a narrow value that has one writer, and guards it only if it has a pinned field, or the
-  fields that it shares with other groups get in the way. A group with several writers that can be
-  torn gets a counter for each of them, and isn't moved together.
+  fields that it shares with groups that reach outside it get in the way. A group with several
+  writers that can be torn gets a counter for each of them, and isn't moved together.
+- A group that's wholly inside another is never what gets the outer one a counter. `fix` lays the
+  outer one out as if it held no groups, and only moves the inner ones together for their own sake
+  if it gets a counter even so.
 - Whatever is unpinned and shares a rewritten unit with another writer's pinned field or counter
   moves. Among the rest, of two writers in one unit, the one at the lower offset stays. What moves
   goes to the lowest free bytes that suit it, at its natural alignment.

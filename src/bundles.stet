@@ -2,7 +2,7 @@
 // it's placed at its alignment.
 import ./counters
 import ./hazards
-import ./layout { Layout, ParticipantId, SlotId, Value }
+import ./layout { Layout, ParticipantId, SlotId, ValueId }
 import ./pins { Pins }
 
 pub data Member { slot: SlotId, offset: Int }
@@ -16,8 +16,9 @@ pub data Bundle {
   must_move: Bool = false,
 }
 
-// Every slot that isn't pinned is in exactly one of the bundles that this returns.
-pub fn gather(block: Layout, pinned: Pins) -> List<Bundle> {
+// Every slot that isn't pinned is in exactly one of the bundles that this returns. The values in
+// `skipped` get no bundle of their own.
+pub fn gather(block: Layout, pinned: Pins, skipped: Set<ValueId> = Set()) -> List<Bundle> {
   (widest, counter_widths) = (block.widest_access(), counters.narrowest_accesses(block))
   var bundles = List<Bundle>()
   for id: SlotId, slot in block.slots {
@@ -38,7 +39,7 @@ pub fn gather(block: Layout, pinned: Pins) -> List<Bundle> {
   // Where values share a field, the one with the least room goes first, and is nested in the
   // others.
   var bundle_of = SideTable<SlotId, Size> { items: List.filled_by(bundles.size, at => at) }
-  for (room, at) in candidates(block, pinned).sorted() {
+  for (room, at) in candidates(block, pinned, skipped).sorted() {
     value = block.values[at]
     parts = Set.of(value.fields.map(id => bundle_of[id])).keys()
     var merged = merge(bundles, parts, room) else continue
@@ -54,10 +55,10 @@ pub fn gather(block: Layout, pinned: Pins) -> List<Bundle> {
 
 // Returns the narrowest access to each value that has one writer, no guard and no pinned field, and
 // its position.
-fn candidates(block: Layout, pinned: Pins) -> List<(Int, Int)> {
-  var found = List<(Int, Int)>()
-  for at, value in block.values {
-    if value.fields.any(id => pinned[id]) { continue }
+fn candidates(block: Layout, pinned: Pins, skipped: Set<ValueId>) -> List<(Int, ValueId)> {
+  var found = List<(Int, ValueId)>()
+  for at: ValueId, value in block.values {
+    if skipped.has(at) or value.fields.any(id => pinned[id]) { continue }
     if value.counters.is_empty() and block.writers(value) is [writer] {
       found.push((block.narrowest_access(value, writer), at))
     }

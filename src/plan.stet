@@ -5,6 +5,7 @@ part proofs/plan
 import ./bundles { Bundle }
 import ./hazards
 import ./layout { Layout, ParticipantId, Slot, SlotId, Value, ValueId }
+import ./nesting
 import ./obstacles { Obstacles }
 import ./pins { Pins }
 import ./refusals { Reason }
@@ -83,15 +84,13 @@ fn arrange_to_fit(block: Layout, pinned: Pins, share: Bool) -> Layout {
     rules.new_counters_exempt_frozen_readers(result, block.slots.size)
   }
 
-  gathered = bundles.gather(block, pinned)
   obstacles = find_obstacles(block, pinned)
-  mended = arrange(block, gathered, obstacles, share)
+  mended = arrange_nested(block, pinned, obstacles, share, move_all: false)
   var smallest_found = mended.used_size()
   if smallest_found > block.capacity() {
     // The slots that stayed may have left gaps too small to use, so move all that can be moved.
     // That may scatter a frozen writer's group, which is no reason to say that it needs a counter.
-    all_moving = gathered.map(bundle => Bundle { ..bundle, must_move: true })
-    repacked = arrange(block, all_moving, obstacles, share)
+    repacked = arrange_nested(block, pinned, obstacles, share, move_all: true)
     if refusals.find(block, pinned, repacked).is_empty() {
       if repacked.used_size() <= block.capacity() { return repacked }
       smallest_found = min(smallest_found, repacked.used_size())
@@ -113,14 +112,49 @@ fn find_obstacles(block: Layout, pinned: Pins) -> Obstacles {
   Obstacles(block.reserved, tenants)
 }
 
-fn arrange(block: Layout, gathered: [Bundle], obstacles: Obstacles, share: Bool) -> Layout {
+// A group's bundle could get in the way of one that it's inside, by its padding or its alignment.
+// So it only gets one, in a further try, if the outer group turns out to need a counter without it.
+fn arrange_nested(
+  block: Layout,
+  pinned: Pins,
+  obstacles: Obstacles,
+  share: Bool,
+  move_all: Bool,
+) -> Layout {
   require block.has_valid_ids()
   claim rules.keeps_layout(block, result)
   claim rules.torn_values_are_guarded(block, result)
   claim rules.new_counters_take_one_access(result, block.slots.size)
   claim rules.new_counters_exempt_frozen_readers(result, block.slots.size)
 
-  (staying, moving) = choose_moves(block, gathered, obstacles)
+  var outer = nesting.narrow_groups(block)
+  var inner = nesting.groups_inside(block, outer)
+  loop {
+    proposal = arrange(block, bundles.gather(block, pinned, inner), obstacles, share, move_all)
+    if inner.is_empty() { return proposal }
+
+    // An inner group hasn't had its own try yet, so its counter may still be spared.
+    outer.retain(id => inner.has(id) or proposal.values[id].counters == block.values[id].counters)
+    still_inner = nesting.groups_inside(block, outer)
+    if still_inner == inner { return proposal }
+    inner = still_inner
+  }
+}
+
+fn arrange(
+  block: Layout,
+  gathered: [Bundle],
+  obstacles: Obstacles,
+  share: Bool,
+  move_all: Bool,
+) -> Layout {
+  require block.has_valid_ids()
+  claim rules.keeps_layout(block, result)
+  claim rules.torn_values_are_guarded(block, result)
+  claim rules.new_counters_take_one_access(result, block.slots.size)
+  claim rules.new_counters_exempt_frozen_readers(result, block.slots.size)
+
+  (staying, moving) = choose_moves(block, gathered, obstacles, move_all)
   var proposal = copy block, room = Space(obstacles)
   for slot in staying.sorted_by(slot => slot.bytes.start) {
     if not room.keep(tenant(block, slot)) { panic("the slots that stay share no unit") }
@@ -149,6 +183,7 @@ fn choose_moves(
   block: Layout,
   gathered: [Bundle],
   obstacles: Obstacles,
+  move_all: Bool,
 ) -> (List<Slot>, List<Bundle>) {
   var bundle_of = SideTable<SlotId, Size?>.filled(block.slots, none)
   for at, bundle in gathered {
@@ -156,7 +191,8 @@ fn choose_moves(
   }
 
   var moves = gathered.map(
-    bundle => bundle.must_move
+    bundle => move_all
+      or bundle.must_move
       or bundle.members.any(
         member => obstacles.blocked_until(tenant(block, block.slots[member.slot])) is not none
       )

@@ -195,7 +195,7 @@ test "a group that needs no counter on its own gets none from the groups inside 
     text = samples.draw_nested(seed)
     alone = text.lines().filter(line => not line.starts_with("group inner")).join("\n")
     if is_outer_guarded(alone) != false { continue }
-    expect (seed, is_outer_guarded(text)) != (seed, true)
+    expect (seed, is_outer_guarded(text)) == (seed, false)
     unguarded += 1
   }
 
@@ -203,6 +203,39 @@ test "a group that needs no counter on its own gets none from the groups inside 
 }
 
 const two = "participant a width 4\nparticipant b read 4 write 1\n"
+
+test "an inner group is still moved together if those around it get counters" {
+  lines = """
+    participant a width 8
+    participant b width 8
+    field x at 0 size 4 writer a
+    field y at 8 size 1 writer a
+    field z at 10 size 2 writer a
+    field w at 16 size 1 writer a
+    group inner fields x y
+    group middle fields x y z
+    group outer fields x y z w
+
+    """
+
+  text = each(lines + "pin w", lines.replace("16 size 1", "16 size 2"))
+  expect places(text)[..3] == ["x bytes 0-3", "y byte 6", "z bytes 4-5"]
+  expect places(text)[4..].map(place => "{place.cut(' ').0}") == ["outer_seq"]
+}
+
+test "of groups that only overlap, the first still goes first" {
+  lines = """
+    participant c width 4
+    field x at 0 size 2 writer a
+    field y at 4 size 1 writer a
+    field z at 8 size 1 writer a
+    field w at 12 size 2 writer a
+    group small fields x y
+    group large fields y z w
+    """
+
+  expect places(two + lines)[4..].map(place => "{place.cut(' ').0}") == ["large_seq"]
+}
 
 test "a field that straddles two units moves, and so does a second writer's" {
   expect places(two + "field x at 3 size 2 writer a") == ["x bytes 0-1"]

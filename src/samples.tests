@@ -92,7 +92,7 @@ pub fn draw_exempted(seed: Int) -> Sample {
 }
 
 // Has a group `outer` that one access could reach, and up to three inside it. Up to two more groups
-// lie anywhere. Now and then, a field has another writer or a pin.
+// reach outside it. Now and then, a field has another writer or a pin.
 pub fn draw_nested(seed: Int) -> Text {
   var rng = random.new(seed), names = List<Text>(), sizes = Map<Text, Int>(), offset = 0
   var text = "participant a width 8\nparticipant b width {4 << rng.below(2)}\n"
@@ -117,7 +117,10 @@ pub fn draw_nested(seed: Int) -> Text {
   }
 
   for g in 0..rng.below(3) {
-    groups.push("group other{g} fields {rng.sample(names, 2).join(" ")}")
+    pair = rng.sample(names, 2)
+    if pair.any(name => not outer.has(name)) {
+      groups.push("group other{g} fields {pair.join(" ")}")
+    }
   }
 
   rng.shuffle(edit groups)
