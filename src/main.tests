@@ -858,6 +858,73 @@ test "with --share, a frozen writer is still refused once for each value" with s
   })
 }
 
+// Returns what plain fix prints, once it's known that --share does the same and says so.
+fn unmerged_answer(input: Str) -> Text {
+  plain = run_command("fix -", input: input)
+  stderr = "No layout with merged counters was found, so none are merged.\n" + plain.stderr
+  expect run_command("fix --share -", input: input)
+    == CommandResult { stdout: plain.stdout, stderr }
+  plain.stdout
+}
+
+test "--share gives plain fix's answer if the merged counters don't fit" with scenarios {
+  input = """
+    block 20
+    participant a width 4
+    participant b width 4
+    participant r1 width 1
+    participant r2 width 2
+    field p at 0 size 3 writer a readers r1
+    field q at 8 size 4 writer a readers r1
+    field s at 16 size 3 writer b readers r1
+    field t at 12 size 4 writer a readers r2
+    pin p q s t
+
+    """
+
+  counters = """
+    counter p_seq at 3 size 1 writer a guards p
+    counter q_seq at 4 size 1 writer a guards q
+    counter s_seq at 19 size 1 writer b guards s
+    counter t_seq at 6 size 2 writer a guards t
+
+    """
+
+  with_tool(() => { expect unmerged_answer(input) == input + counters })
+}
+
+test "--share gives plain fix's answer if only that spares a frozen writer a counter"
+    with scenarios {
+  input = """
+    block 12
+    participant relay width 1
+    participant pump width 1
+    participant scada width 4
+    field trip at 0 size 1 writer relay readers scada
+    field flow at 11 size 1 writer pump readers scada
+    field x at 1 size 2 writer pump readers scada
+    field y at 3 size 2 writer pump readers scada
+    field z at 5 size 2 writer pump readers scada
+    group state fields trip flow
+    freeze relay
+
+    """
+
+  moved = input
+    .replace("flow at 11", "flow at 1 ")
+    .replace("x at 1", "x at 2")
+    .replace("y at 3", "y at 4")
+    .replace("z at 5", "z at 6")
+  counters = """
+    counter x_seq at 8 size 1 writer pump guards x
+    counter y_seq at 9 size 1 writer pump guards y
+    counter z_seq at 10 size 1 writer pump guards z
+
+    """
+
+  with_tool(() => { expect unmerged_answer(input) == moved + counters })
+}
+
 test "check refuses --share, and the help describes it" with scenarios {
   with_tool(() => {
     expect run_command("check --share -", input: two_values)
