@@ -54,6 +54,9 @@ fn check(block: Layout) -> u8 {
 fn fix(text: Str, block: Layout, options: FixOptions) -> u8 {
   proved require rules.slots_are_apart(block) and has_fields(block)
 
+  // No option makes it refuse a file that it would mend without.
+  claim if succeeds and result != 0 { plan.propose(block, false) failed }
+
   proposal = plan.propose(block, options.share) catch e {
     match e {
       plan.NoRoom(room) => _ = complain(
