@@ -1,10 +1,9 @@
 # Notes
 
 ## Open questions
-- Should `--share` merge counters of different sizes too? The ticket says that a merged counter has
-  the size of those that it replaces, so it doesn't, and a writer may be left with up to three. A
-  single one would have to be of the smallest size to take one access (rule 8), and could cut a
-  value's limit from 2,147,483,648 updates to 128.
+- Should a frozen controller be exempt from every new counter? The ticket lists just those of what it
+  reads. So if I later make it a reader of something else, as by adding one of its fields to a guarded
+  group, it's taken to check that group's counters until I exempt it myself (see rule 13).
 
 ## Rules that must always hold
 1. Every hazard that I'm shown comes with a sequence of accesses that reproduces it.
@@ -23,6 +22,7 @@
 12. With `--share`, a value that needs a counter still has one for each of its writers.
 13. If a frozen controller can get a value torn, I'm told, even after I edit the fields of a layout
     that `fix` printed.
+14. `--share` never refuses a file that plain `fix` mends.
 
 ## Other rules
 - A field has one writer, though a group may have fields of several. Fields are whole bytes, so a
@@ -88,7 +88,8 @@
   `fix` never removes one.
 - `fix --share` merges the new counters that have the same writer and the same size. The merged one
   takes the turn of the first that it replaces, for its bytes and its line. The others take no room,
-  in the first layout that `fix` tries or when it packs anew.
+  in the first layout that `fix` tries or when it packs anew. Counters of different sizes are kept
+  apart, since merging them would cut a limit.
 - New counters are named in the order of their lines, so of two that want one name, the later gets
   the number, whether it's merged or not. A counter that's replaced takes no name.
 - With `--share`, a frozen writer still gets one "can't keep" line for each value.

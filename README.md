@@ -46,6 +46,10 @@ lowest free bytes. An update of any of its values counts toward its limit, and m
 others start over. A new counter that's merged with no other is named as usual, and the counters in
 your file guard just what they did. `check` refuses the option.
 
+If `--share` finds no layout and plain `fix` does, you get that one, and standard error begins with
+"No layout with merged counters was found, so none are merged." If neither does, the message is about
+the merged layout.
+
 | Exit code | Meaning |
 |-|-|
 | 0 | `check` found no hazard, or `fix` printed a layout |
@@ -87,8 +91,8 @@ comes for each torn read that `check` reports for a frozen reader.
 `fix` doesn't look for another way before it says that a frozen writer of a group needs a counter.
 If the group has several writers, you can sometimes do without, by guarding only the others or by
 moving their fields differently. Packing anew may happen on such a layout, but `fix` only tries that
-if its first layout doesn't fit. So it can give this reason with `--share`, or for a larger block,
-where it otherwise prints a layout.
+if its first layout doesn't fit. So it can give this reason for a larger block, where it prints a
+layout for a smaller one.
 
 ## What it assumes of the controllers
 - An access is atomic, starts at a multiple of its width, and takes effect in program order.
@@ -131,6 +135,7 @@ by a hazard, a pin, an example, a piece and a true reason.
 - A file whose fields or counters overlap, or are on reserved bytes, is refused.
 - A proposal gives a frozen writer no new counter, and a frozen reader needs none that it adds. Each
   frozen reader is exempt from the new counters of what it reads.
+- `fix --share` only refuses a file after plain `fix` has been tried on it, and found no layout.
 - When `fix` says that a writer can undo something pinned, both things that it names are pinned, and
   changing the one rewrites bytes of the other, which has a different writer.
 - When `fix` says that a reader can't check a counter, that reader is frozen and can get the value

@@ -57,7 +57,14 @@ fn fix(text: Str, block: Layout, options: FixOptions) -> u8 {
   // No option makes it refuse a file that it would mend without.
   claim if succeeds and result != 0 { plan.propose(block, false) failed }
 
-  proposal = plan.propose(block, options.share) catch e {
+  var notice = ""
+  proposal = {
+    plan.propose(block, options.share) catch first_refusal {
+      if not options.share { fail first_refusal }
+      notice = "No layout with merged counters was found, so none are merged.\n"
+      plan.propose(block, share: false) catch _ { fail first_refusal }
+    }
+  } catch e {
     match e {
       plan.NoRoom(room) => _ = complain(
         unsafe_layout,
@@ -73,7 +80,7 @@ fn fix(text: Str, block: Layout, options: FixOptions) -> u8 {
 
   io.with_stdout(add => add(rewrite.apply(text, block, proposal)))
   summary = report.describe_changes(block, proposal) + report.describe_split_counters(proposal)
-  io.print_error(summary.trim_end())
+  io.print_error(notice + summary.trim_end())
   0
 }
 
