@@ -420,6 +420,32 @@ test "a group that's inside another gets it no counter, whichever is listed firs
   })
 }
 
+test "a field stays if its only neighbor leaves with a group" with scenarios {
+  input = """
+    participant a width 4
+    participant b width 4
+    participant c width 4
+    field a0 at 4 size 1 writer a readers a
+    field c0 at 5 size 1 writer c
+    field b0 at 8 size 1 writer b
+    field a1 at 9 size 1 writer a readers a
+    group g fields a0 a1
+
+    """
+
+  stdout = input.replace("a0 at 4", "a0 at 0").replace("a1 at 9", "a1 at 1")
+  stderr = """
+    Move a0 from byte 4 to byte 0.
+    Move a1 from byte 9 to byte 1.
+    The new layout takes 12 bytes.
+
+    """
+
+  with_tool(() => {
+    expect run_command("fix -", input: input) == CommandResult { stdout, stderr }
+  })
+}
+
 test "fix prints no layout if the block is too small" with scenarios {
   stderr = "torn: the smallest safe layout found takes 8 bytes, but the block has 4\n"
   with_tool(() => {
