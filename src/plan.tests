@@ -111,13 +111,13 @@ test "a slot moves if a pinned one drives it out, and not for the sake of a pinn
     proposal = propose(block) catch Blocked(_) { continue }
     for id: SlotId, slot in block.slots {
       has_moved = proposal.slots[id] != slot
-      var has_rival = false
+      var is_contested = false
       for other_id: SlotId, other in block.slots {
         if not model.undoes(block, slot, other) and not model.undoes(block, other, slot) {
           continue
         }
 
-        has_rival = true
+        is_contested = true
         if model.is_pinned(block, other_id) { expect (seed, has_moved) == (seed, true) }
       }
 
@@ -126,9 +126,54 @@ test "a slot moves if a pinned one drives it out, and not for the sake of a pinn
           or value.fields.any(field => model.is_pinned(block, field))
       )
 
-      if is_anchored and not has_rival { expect (seed, has_moved) == (seed, false) }
+      if is_anchored and not is_contested { expect (seed, has_moved) == (seed, false) }
     }
   }
+}
+
+// Returns this slot, and each that's tied to it by a chain of groups.
+fn family(block: Layout, id: SlotId) -> Set<SlotId> {
+  var found = Set.of([id])
+  for _ in block.values {
+    for value in block.values {
+      if value.fields.any(field => found.has(field)) { found.extend(value.fields) }
+    }
+  }
+
+  found
+}
+
+test "a slot only moves if it or its group could be torn, or has a rival that stays" {
+  set_time_limit(120s)
+  var outlasted_rivals = 0
+  for seed in 0..6000 {
+    block = if seed < 4000 {
+      syntax.parse(samples.draw_interleaved(seed))
+    } else {
+      samples.draw_constrained(seed).block
+    }
+
+    proposal = propose(block) catch Blocked(_) { continue }
+    torn =
+      block.values.filter(value => hazards.can_tear(block, value)).flat_map(value => value.fields)
+    stayed = block.slots.filter(slot => proposal.slots.has(slot))
+    for id: SlotId, slot in block.slots {
+      if stayed.has(slot) {
+        if has_rival(block, slot, block.slots) { outlasted_rivals += 1 }
+        continue
+      }
+
+      has_cause = family(block, id)
+        .any(member => torn.has(member) or has_rival(block, block.slots[member], stayed))
+      expect (seed, slot.name, has_cause) == (seed, slot.name, true)
+    }
+  }
+
+  expect outlasted_rivals > 5000
+}
+
+fn has_rival(block: Layout, slot: Slot, others: [Slot]) -> Bool {
+  others.any(other => model.undoes(block, slot, other) or model.undoes(block, other, slot))
 }
 
 test "a counter that moves is in one piece if it can be, even when everything is packed anew" {

@@ -128,6 +128,30 @@ pub fn draw_nested(seed: Int) -> Text {
   "participant c width 8\n" + text + groups.join("\n")
 }
 
+// Has up to 16 small fields of three writers, close together. Only its writer reads a field, so no
+// group can be torn, however far apart its fields are.
+pub fn draw_interleaved(seed: Int) -> Text {
+  var rng = random.new(seed), text = "", offset = 0
+  var written: List<List<Text>> = [[], [], []]
+  for p in 0..3 { text.add("participant p{p} width {2 << rng.below(3)}\n") }
+  for f in 0..rng.between(4, 16) {
+    (p, size) = (rng.below(3), rng.between(1, 2))
+    text.add("field f{f} at {offset} size {size} writer p{p} readers p{p}\n")
+    if rng.chance(0.02) { text.add("pin f{f}\n") }
+    written[p].push("f{f}")
+    offset += size + rng.below(3)
+  }
+
+  for edit names in written {
+    rng.shuffle(edit names)
+    for pair in names.chunks(2) {
+      if rng.chance(0.8) { text.add("group g{pair[0]} fields {pair.join(" ")}\n") }
+    }
+  }
+
+  text
+}
+
 // Multiplies every width, offset and size, which changes no hazard.
 pub fn scaled(take block: Layout, factor: Int) -> Layout {
   for edit who in block.participants {
