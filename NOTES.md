@@ -58,6 +58,9 @@
 - Whatever is unpinned and shares a rewritten unit with another writer's pinned field or counter
   moves. Among the rest, of two writers in one unit, the one at the lower offset stays. What moves
   goes to the lowest free bytes that suit it, at its natural alignment.
+- Short of packing anew, nothing moves just to get away from a neighbor that moves too. If the one at
+  the lower offset leaves with its group, what it drove out stays after all, unless another neighbor
+  that stays is in the way, even at a higher offset.
 - A counter that moves goes to the lowest suitable multiple of its size rounded up to a power of two,
   even if that takes more room, if its writer and each of its readers could access it at once. A
   larger one keeps its natural alignment, so a move can still lower its limit.

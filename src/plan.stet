@@ -2,6 +2,7 @@
 // the lowest free bytes, and adds counters to the values that moving can't mend.
 part proofs/plan
 
+import sorted { SortedMap }
 import ./bundles { Bundle }
 import ./hazards
 import ./layout { Layout, ParticipantId, Slot, SlotId, Value, ValueId }
@@ -21,6 +22,9 @@ pub data Blocked { reasons: List<Reason> }
 
 // A counter of this size takes two billion updates to repeat, so a larger one would waste room.
 const largest_counter = 4
+
+// One bundle was in the way of another. Each is a position in the list of them.
+type Eviction { victim: Size, by: Size }
 
 // A counter that has no bytes yet. `stem` is what it's named after.
 type NewCounter { stem: Text, writer: ParticipantId, size: Int, guarded: List<ValueId> }
@@ -198,12 +202,19 @@ fn choose_moves(
       )
   )
 
-  var trial = Space(obstacles)
+  var trial = Space(obstacles), last_kept: Size = 0, evictions = List<Eviction>()
   for id in block.slots_by_offset() {
     at = bundle_of[id] else continue
-    if not moves[at] and not trial.keep(tenant(block, block.slots[id])) { moves[at] = true }
+    if moves[at] { continue }
+    if trial.keep(tenant(block, block.slots[id])) {
+      last_kept = at
+    } else {
+      moves[at] = true
+      evictions.push(Eviction { victim: at, by: last_kept })
+    }
   }
 
+  undo_needless_moves(block, gathered, evictions, edit moves)
   var staying = List<Slot>(), moving = List<Bundle>()
   for at, bundle in gathered {
     if moves[at] {
@@ -214,6 +225,34 @@ fn choose_moves(
   }
 
   (staying, moving)
+}
+
+// A bundle may drive one out of a unit, and then be driven out of a later unit itself. Its victim
+// stays after all, unless something that stays is in the way.
+fn undo_needless_moves(
+  block: Layout,
+  gathered: [Bundle],
+  evictions: [Eviction],
+  edit moves: [Bool],
+) {
+  // A victim's turn comes after that of the bundle that drove it out, which has the lower offset.
+  var turn = List.filled(gathered.size, 0)
+  for eviction in reverse evictions { turn[eviction.victim] = turn[eviction.by] + 1 }
+  doubtful = evictions.filter(eviction => moves[eviction.by]).map(eviction => eviction.victim)
+  if doubtful.is_empty() { return }
+
+  var staying = SortedMap<Int, Tenant>()
+  for at, bundle in gathered {
+    if moves[at] { continue }
+    for member in tenants_of(block, bundle) { _ = staying.put(member.bytes.start, member) }
+  }
+
+  for at in doubtful.sorted_by(at => turn[at]) {
+    members = tenants_of(block, gathered[at])
+    if not members.all(member => space.fits_among(staying, member)) { continue }
+    moves[at] = false
+    for member in members { _ = staying.put(member.bytes.start, member) }
+  }
 }
 
 // Each writer of a value gets its own counter, since two couldn't increment one safely. Counters of
@@ -349,4 +388,8 @@ fn writer(block: Layout, id: ParticipantId) -> Writer {
 
 fn tenant(block: Layout, slot: Slot) -> Tenant {
   Tenant { writer: writer(block, slot.writer), bytes: slot.bytes }
+}
+
+fn tenants_of(block: Layout, bundle: Bundle) -> List<Tenant> {
+  bundle.members.map(member => tenant(block, block.slots[member.slot]))
 }

@@ -362,6 +362,48 @@ test "a slot that a pinned one drives out doesn't drive out another" {
   expect places(two + lines + "pin z") == ["x byte 4", "y byte 1", "z byte 2"]
 }
 
+const four = """
+  participant a width 4
+  participant b width 4
+  participant c width 4
+  participant d width 4
+
+  """
+
+fn moved_names(text: Str) -> Text {
+  block = syntax.parse(text)
+  proposal = propose(block)
+  block.slots.filter(slot => not proposal.slots.has(slot)).map(slot => slot.name).join(" ")
+}
+
+test "of the neighbors of a field that leaves with its group, one writer's stay" {
+  lines = """
+    field a0 at 4 size 1 writer a readers a
+    field c0 at 5 size 1 writer c
+    field b0 at 8 size 1 writer b
+    field a1 at 9 size 1 writer a readers a
+    group g fields a0 a1
+
+    """
+
+  expect moved_names(four + lines + "field x at 6 size 1 writer c") == "a0 a1"
+  expect moved_names(four + lines + "field x at 6 size 1 writer d") == "a0 a1 x"
+
+  // Nothing drove this one out, so it keeps its place.
+  expect moved_names(four + lines + "field x at 6 size 1 writer a") == "a0 c0 a1"
+}
+
+test "in a chain of groups that each drive out the one before, every second one stays" {
+  var text: Text = four
+  for at, who in ["a", "b", "c", "d"] {
+    text.add("field {who}0 at {8 + 4 * at} size 1 writer {who} readers {who}\n")
+    text.add("field {who}1 at {13 + 4 * at} size 1 writer {who} readers {who}\n")
+    text.add("group {who} fields {who}0 {who}1\n")
+  }
+
+  expect moved_names(text) == "a0 a1 c0 c1"
+}
+
 test "a group moves as one when a pinned field drives out a part of it" {
   lines = """
     field x at 0 size 1 writer a

@@ -1,4 +1,5 @@
 // Hands out room in a block, so that no writer's unit holds another writer's bytes.
+import sorted { SortedMap }
 import ./layout { ParticipantId }
 import ./obstacles { Obstacles }
 import ./span { Span, Width }
@@ -55,6 +56,15 @@ pub fn Space.allocate(edit self, request: Request) -> Int {
     @resume_at[request] = at
     return start
   }
+}
+
+// Whether one more tenant can join these, which are keyed by offset and share no unit.
+pub fn fits_among(tenants: SortedMap<Int, Tenant>, tenant: Tenant) -> Bool {
+  start = tenant.bytes.start
+  before = tenants.iter().less_than(start).descending().first()?.value
+  if start < first_free(before, tenant.writer) { return false }
+  after = tenants.iter().greater_than(start).first()?.value else return true
+  after.bytes.start >= first_free(tenant, after.writer)
 }
 
 // Returns the lowest offset that a writer may use after a tenant. Widths are powers of two, so a
