@@ -62,8 +62,9 @@
   the lower offset leaves with its group, what it drove out stays after all, unless another neighbor
   that stays is in the way, even at a higher offset.
 - A counter that moves goes to the lowest suitable multiple of its size rounded up to a power of two,
-  even if that takes more room, if its writer and each of its readers could access it at once. A
-  larger one keeps its natural alignment, so a move can still lower its limit.
+  even if that takes more room, if its writer and each of its readers could access it at once. It
+  has no earlier turn for that. A larger one keeps its natural alignment, so a move can still lower
+  its limit.
 - Bytes are free unless a field, a counter or a reservation has them.
 - If that doesn't fit the block, `fix` packs everything that's unpinned anew. Its search isn't
   exhaustive, so it may refuse a tight block that a person could pack.

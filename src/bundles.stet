@@ -14,6 +14,13 @@ pub data Bundle {
   size: Int,
   alignment: Int,
   must_move: Bool = false,
+  is_narrow_counter: Bool = false,  // Everyone who uses it could do so in one access.
+}
+
+// If it moves, it goes to a multiple of this. Its turn still goes by `alignment`, so that a counter
+// displaces nothing that's ahead of it.
+pub fn Bundle.stride(self) -> Int {
+  if @is_narrow_counter { one_access_alignment(@size) } else { @alignment }
 }
 
 // Every slot that isn't pinned is in exactly one of the bundles that this returns. The values in
@@ -23,16 +30,12 @@ pub fn gather(block: Layout, pinned: Pins, skipped: Set<ValueId> = Set()) -> Lis
   var bundles = List<Bundle>()
   for id: SlotId, slot in block.slots {
     size = slot.bytes.size()
-    is_narrow_counter = counter_widths[id] is some(width) and size <= width
     bundles.push(Bundle {
       writer: slot.writer,
       members: [Member { slot: id, offset: 0 }],
       size,
-      alignment: if is_narrow_counter {
-        one_access_alignment(size)
-      } else {
-        min(1 << size.trailing_zeros(), widest)
-      },
+      alignment: min(1 << size.trailing_zeros(), widest),
+      is_narrow_counter: counter_widths[id] is some(width) and size <= width,
     })
   }
 

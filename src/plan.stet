@@ -168,7 +168,7 @@ fn arrange(
   for bundle in moving.sorted_by(
     bundle => (-writer(block, bundle.writer).width, bundle.writer, -bundle.alignment, -bundle.size)
   ) {
-    Bundle { size, alignment, .. } = bundle
+    (size, alignment) = (bundle.size, bundle.stride())
     base = room.allocate(Request { writer: writer(block, bundle.writer), size, alignment })
     for member in bundle.members {
       start = base + member.offset

@@ -288,6 +288,16 @@ test "a field that straddles two units moves, and so does a second writer's" {
     == ["x byte 0", "y byte 4"]
 }
 
+test "a three-byte counter that moves still has its turn after a two-byte field" {
+  lines = """
+    field y at 4 size 1 writer b
+    field x at 5 size 2 writer a
+    counter n at 7 size 3 writer a guards x
+    """
+
+  expect places(two + lines) == ["y byte 4", "x bytes 0-1", "n bytes 8-10"]
+}
+
 test "a wide value stays where it is, and gets a counter with a new name" {
   expect places(two + "field x at 4 size 8 writer a\nfield x_seq at 12 size 1 writer a")
     == ["x bytes 4-11", "x_seq byte 12", "x_seq2 bytes 0-3"]
