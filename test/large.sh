@@ -101,3 +101,49 @@ awk 'BEGIN {
   print ""
 }' | cat thawed - | cmp - layout
 grep -q '^Guard f0, f1, .*, f99998 and f99999 with a_seq at bytes 400000-400001,' changes
+
+# A frozen reader is exempted from 100,000 new counters, and is then told of one field that grows.
+awk 'BEGIN {
+  print "participant a width 4\nparticipant b width 2\nparticipant meter width 4\nfreeze meter"
+  for (f = 0; f < 100000; f++) printf "field f%d at %d size 4 writer a\n", f, 4 * f
+}' | mend exempted
+
+awk 'BEGIN {
+  printf "exempt meter from"
+  for (f = 0; f < 100000; f++) printf " f%d_seq", f
+  print ""
+}' > exemption
+
+tail -n 1 exempted.fixed | cmp - exemption
+sed 's/^field f7 at 28 size 4/field f7 at 800000 size 8/' exempted.fixed > widened
+code=0
+"$PROGRAM" fix widened > layout 2> reasons || code=$?
+[ "$code" = 1 ] && [ ! -s layout ] || { echo "widened: expected a refusal, but got $code"; exit 1; }
+echo "torn: f7 needs a counter that frozen meter can't check" | cmp - reasons
+
+# Each of 25,000 groups has two inside it. Only those with a pin get a counter.
+awk 'BEGIN {
+  print "participant a width 8\nparticipant b width 8"
+  for (g = 0; g < 25000; g++) {
+    printf "field w%d at %d size 4 writer a\nfield x%d at %d size 1 writer a\n", g, 16 * g, g, 16 * g + 8
+    printf "field y%d at %d size 2 writer a\nfield z%d at %d size 1 writer a\n", g, 16 * g + 10, g, 16 * g + 12
+    printf "group inner%d fields w%d x%d\ngroup middle%d fields w%d x%d y%d\n", g, g, g, g, g, g, g
+    printf "group outer%d fields w%d x%d y%d z%d\n", g, g, g, g, g
+    if (g % 10 == 0) print "pin z" g
+  }
+}' | mend nested
+
+[ "$(grep -c '^counter' nested.fixed)" = 2500 ] || { echo "nested: expected 2,500 counters"; exit 1; }
+
+# Each of 50,000 groups is in the way of the one before it, so every second one moves.
+awk 'BEGIN {
+  print "participant p0 width 4\nparticipant p1 width 4"
+  for (g = 0; g < 50000; g++) {
+    printf "field x%d at %d size 1 writer p%d readers p%d\n", g, 4 * g, g % 2, g % 2
+    printf "field y%d at %d size 1 writer p%d readers p%d\n", g, 4 * g + 5, g % 2, g % 2
+    printf "group g%d fields x%d y%d\n", g, g, g
+  }
+}' | mend chain
+
+grep 'writer p1' chain > staying
+grep 'writer p1' chain.fixed | cmp - staying
