@@ -2,7 +2,7 @@
 // it's placed at its alignment.
 import ./counters
 import ./hazards
-import ./layout { Layout, ParticipantId, SlotId, ValueId }
+import ./layout { Layout, ParticipantId, SlotId, Value, ValueId }
 import ./pins { Pins }
 
 pub data Member { slot: SlotId, offset: Int }
@@ -56,15 +56,19 @@ pub fn gather(block: Layout, pinned: Pins, skipped: Set<ValueId> = Set()) -> Lis
   bundles
 }
 
-// Returns the narrowest access to each value that has one writer, no guard and no pinned field, and
-// its position.
+// Whether the value has one writer, no guard and no pinned field.
+pub fn can_gather(block: Layout, pinned: Pins, value: Value) -> Bool {
+  value.counters.is_empty()
+    and block.writers(value).size == 1
+    and not value.fields.any(id => pinned[id])
+}
+
+// Returns the narrowest access to each value that's to be gathered, and its position.
 fn candidates(block: Layout, pinned: Pins, skipped: Set<ValueId>) -> List<(Int, ValueId)> {
   var found = List<(Int, ValueId)>()
   for at: ValueId, value in block.values {
-    if skipped.has(at) or value.fields.any(id => pinned[id]) { continue }
-    if value.counters.is_empty() and block.writers(value) is [writer] {
-      found.push((block.narrowest_access(value, writer), at))
-    }
+    if skipped.has(at) or not can_gather(block, pinned, value) { continue }
+    found.push((block.narrowest_access(value, block.slots[value.fields[0]].writer), at))
   }
 
   found

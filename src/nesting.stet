@@ -1,6 +1,8 @@
 // Finds the groups that are wholly inside others. Whoever reads such a group reads the outer one
 // too, so it can't be torn unless that can.
+import ./bundles
 import ./layout { Layout, SlotId, ValueId }
+import ./pins { Pins }
 import ./rules
 
 // Returns the groups of several fields that one access could reach.
@@ -13,8 +15,9 @@ pub fn narrow_groups(block: Layout) -> List<ValueId> {
   found
 }
 
-// Returns each group that's smaller than one of these, and has only its unguarded fields.
-pub fn groups_inside(block: Layout, outer: [ValueId]) -> Set<ValueId> {
+// Returns each group that could have a bundle, and has just some of the unguarded fields of one of
+// these.
+pub fn groups_inside(block: Layout, pinned: Pins, outer: [ValueId]) -> Set<ValueId> {
   // Each field lists its outer groups, the largest first.
   var groups_of = SideTable<SlotId, List<ValueId>>.filled(block.slots, [])
   var members = Set<(ValueId, SlotId)>()
@@ -29,6 +32,7 @@ pub fn groups_inside(block: Layout, outer: [ValueId]) -> Set<ValueId> {
 
   var inner = Set<ValueId>()
   for id: ValueId, value in block.values {
+    if not bundles.can_gather(block, pinned, value) { continue }
     rarest = value.fields.min_by(field => groups_of[field].size) else continue
     for group in groups_of[rarest] {
       if inner.has(id) or block.values[group].fields.size <= value.fields.size { break }

@@ -132,14 +132,14 @@ fn arrange_nested(
   claim rules.new_counters_exempt_frozen_readers(result, block.slots.size)
 
   var outer = nesting.narrow_groups(block)
-  var inner = nesting.groups_inside(block, outer)
+  var inner = nesting.groups_inside(block, pinned, outer)
   loop {
     proposal = arrange(block, bundles.gather(block, pinned, inner), obstacles, share, move_all)
     if inner.is_empty() { return proposal }
 
     // An inner group hasn't had its own try yet, so its counter may still be spared.
     outer.retain(id => inner.has(id) or proposal.values[id].counters == block.values[id].counters)
-    still_inner = nesting.groups_inside(block, outer)
+    still_inner = nesting.groups_inside(block, pinned, outer)
     if still_inner == inner { return proposal }
     inner = still_inner
   }
