@@ -108,7 +108,8 @@ layout for a smaller one.
 ## How sure it is
 The proofs have these limits:
 - They start from the layout as it was read. Reading your file, with who reads what and what each
-  `pin` names, is only tested. So is the wording of examples, changes, limits and reasons.
+  `pin` and `exempt` names, is only tested. So is the wording of examples, changes, limits and
+  reasons.
 - They take it as given that a counter keeps its writer's fields from being torn. That's only tested.
 - They take every reader to use each counter that it isn't exempt from. If you give a frozen
   controller something new to read, as by adding one of its fields to a guarded group, you have to
@@ -125,7 +126,7 @@ by a hazard, a pin, an example, a piece and a true reason.
 - `check` says "No hazards", and exits with 0, exactly when there's none.
 - A proposal keeps the block's size, the participants, the pins and reservations, every field and
   counter with its name, size and writer, and every group with its fields, readers and counters. A
-  counter that's in the file guards just what it did.
+  counter that's in the file guards just what it did, and the same controllers are exempt from it.
 - If moving hasn't made a value safe from tearing, the proposal has a counter for each of its
   writers.
 - A counter that `fix` adds takes a single write, and a single read for each other participant that
@@ -171,6 +172,12 @@ and that they let no bad one through. A result that failed one would stop the pr
 - `fix` gives the model's reasons for refusing, once each and with the kinds in order. Unless pinned
   things clash, the counters that a frozen writer can't keep are those that `fix` adds once the
   freezes are replaced by pins.
+- After a field of a printed file is moved or resized, a frozen controller's torn reads are those of
+  a model in which it uses no new counter. `fix` exempts nobody else, and from nothing else.
+- A counter that moves is in one piece, if it's small enough to be.
+- A group that gets no counter on its own gets none from the groups inside it.
+- Short of packing anew, a field or counter only moves if it, or something tied to it by groups, could
+  be torn or shares a rewritten unit with another writer's that stays.
 - Without a `block` line, `--share` gives the same reasons, or the layout that a model gets by
   merging the new counters of each writer and size, with its names, offsets and order.
 - What moves goes to the lowest free bytes that a search of every byte finds. The `pin`, `reserve` and
@@ -182,4 +189,5 @@ and that they let no bad one through. A result that failed one would stop the pr
 
 With 100,000 fields and 8 participants, either command takes up to 3 seconds and 250 MB. With 64
 participants and 101 different field sizes, `fix` takes about 6 seconds, or up to a minute if it
-also has to step over 100,000 separate reservations.
+also has to step over 100,000 separate reservations. Where groups are nested and the outer ones need
+counters, it lays the block out several times over, which took 4 seconds with groups three deep.
