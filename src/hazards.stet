@@ -149,6 +149,8 @@ fn find_tear(
 
   checked = block.checked_counters(value, reader)
   parts = unguarded_parts(block, value, checked)
+
+  // The same reasoning holds for an exempt reader, with just the counters that it checks.
   proof one_access_is_whole(block, value, checked, parts, reader)
   find_split(block, parts, reader)
 }
