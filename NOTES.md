@@ -1,28 +1,20 @@
 # Notes
 
-## Open questions
-- Should a frozen controller be exempt from every new counter? The ticket lists just those of what it
-  reads. So if I later make it a reader of something else, as by adding one of its fields to a guarded
-  group, it's taken to check that group's counters until I exempt it myself (see rule 13).
-
 ## Rules that must always hold
 1. Every hazard that I'm shown comes with a sequence of accesses that reproduces it.
-2. If a read can be torn, or a write can undo a neighbor's update, I'm told.
-3. A proposed layout never puts different writers' fields in one unit that either must rewrite whole.
-4. A group that's too wide for a single access always gets a guard.
-5. A proposed layout has no hazard of its own.
-6. A proposal keeps all of my fields, with their sizes and writers, apart from each other and inside
-   the block.
-7. A limit that I'm shown is never too high: if fewer updates than that overlap a read, the counter
+2. If a read can be torn, or a write can undo a neighbor's update, I'm told. That includes a frozen
+   controller's read, even after I edit the fields of a layout that `fix` printed.
+3. A proposed layout has no hazard of its own, so it never puts different writers' fields in one unit
+   that either must rewrite whole. It's safe with my frozen controllers left exactly as they are.
+4. A group that's too wide for a single access always gets a guard. With or without `--share`, a
+   value that needs a counter has one for each of its writers.
+5. A proposal keeps all of my fields, with their sizes and writers, apart from each other and inside
+   the block. It never moves anything that's pinned, and never puts anything on reserved bytes.
+6. A limit that I'm shown is never too high: if fewer updates than that overlap a read, the counter
    doesn't let a torn value through.
-8. A counter that `fix` adds takes a single access, for its writer and for each of its readers.
-9. `fix` never moves anything that's pinned, and never puts anything on reserved bytes.
-10. A proposal is safe with my frozen controllers left exactly as they are.
-11. Each reason that `fix` gives for refusing is true.
-12. With `--share`, a value that needs a counter still has one for each of its writers.
-13. If a frozen controller can get a value torn, I'm told, even after I edit the fields of a layout
-    that `fix` printed.
-14. `--share` never refuses a file that plain `fix` mends.
+7. A counter that `fix` adds takes a single access, for its writer and for each of its readers.
+8. Each reason that `fix` gives for refusing is true.
+9. `--share` never refuses a file that plain `fix` mends.
 
 ## Other rules
 - A field has one writer, though a group may have fields of several. Fields are whole bytes, so a
