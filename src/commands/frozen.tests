@@ -1,0 +1,160 @@
+// Frozen controllers, and the counters that they're exempt from.
+import server/scenarios { CommandResult, run_command }
+import ../main { with_tool }
+import ./counters { safe_with_counters }
+
+test "fix guards a value that a frozen controller reads whole" with scenarios {
+  input = """
+    participant governor width 4
+    participant scada width 2
+    participant meter width 4
+    field speed at 0 size 4 writer governor
+    field mode at 4 size 1 writer governor readers scada
+    field request at 6 size 2 writer scada readers meter
+    freeze meter
+
+    """
+
+  stdout = input.replace("mode at 4", "mode at 8")
+    + "counter speed_seq at 10 size 2 writer governor guards speed\nexempt meter from speed_seq\n"
+  with_tool(() => {
+    fixed = run_command("fix -", input: input)
+    expect (fixed.exit_code, fixed.stdout) == (0, stdout)
+    expect fixed.stderr.contains("Guard speed with speed_seq at bytes 10-11,")
+  })
+}
+
+test "an exemption leaves a counter's limit and its pin as they were" with scenarios {
+  input = """
+    participant gov width 4
+    participant meter width 1
+    participant relay width 1
+    field state at 0 size 1 writer gov readers meter
+    field trip at 4 size 1 writer relay readers relay
+    counter state_seq at 6 size 2 writer gov guards state
+    freeze meter
+    exempt meter from state_seq
+
+    """
+
+  warning = "state_seq takes several accesses, so it may seem to repeat after 128 updates.\n"
+  stdout = input.replace("trip at 4", "trip at 8")
+  with_tool(() => {
+    fixed = run_command("fix -", input: input)
+    expect fixed.stdout == stdout and fixed.stderr.ends_with(warning)
+    expect run_command("check -", input: stdout)
+      == CommandResult { stdout: safe_with_counters + warning }
+  })
+}
+
+const frozen_meter = """
+  participant gov width 4
+  participant scada width 2
+  participant meter width 4
+  field speed at 0 size 4 writer gov
+  freeze meter
+
+  """
+
+test "a frozen reader's torn read is reported after a field that fix guarded is widened"
+    with scenarios {
+  stdout = """
+    Torn read: meter can get old and new bytes of speed together.
+      It ends up with the old byte 15 (speed) and the new byte 8 (speed).
+                                                   byte 8 (speed)  byte 15 (speed)
+        1.  gov    writes bytes 8-11               now new
+        2.  meter  reads bytes 8-15 in 2 accesses  gets new        gets old
+        3.  gov    writes bytes 12-15                              now new
+
+    1 hazard. Run `torn fix` for a proposal.
+
+    """
+
+  stderr = "torn: speed needs a counter that frozen meter can't check\n"
+  with_tool(() => {
+    fixed = run_command("fix -", input: frozen_meter)
+    expect fixed.stdout
+      == frozen_meter
+        + "counter speed_seq at 4 size 2 writer gov guards speed\nexempt meter from speed_seq\n"
+    expect fixed.stderr.starts_with("Guard speed with speed_seq at bytes 4-5,")
+    widened = fixed.stdout.replace("at 0 size 4", "at 8 size 8")
+    expect run_command("check -", input: widened) == CommandResult { exit_code: 1, stdout }
+    expect run_command("fix -", input: widened) == CommandResult { exit_code: 1, stderr }
+  })
+}
+
+test "fix refuses a frozen controller's field that a pinned group's writer can undo"
+    with scenarios {
+  input = """
+    participant governor width 4
+    participant scada width 4
+    participant relay width 1
+    field alarm at 0 size 1 writer governor readers scada
+    field mode at 1 size 1 writer governor readers scada
+    field step at 2 size 1 writer governor readers scada
+    field trip at 3 size 1 writer relay readers scada
+    group state fields step mode
+    pin state
+    freeze relay
+
+    """
+
+  stderr = "torn: governor can undo pinned trip when it changes pinned mode\n"
+  with_tool(() => {
+    expect run_command("fix -", input: input) == CommandResult { exit_code: 1, stderr }
+  })
+}
+
+test "fix refuses a frozen writer's wide value, even if it has no hazard" with scenarios {
+  input = """
+    participant relay width 1
+    participant scada width 2
+    field trip_time at 0 size 6 writer relay readers relay
+    freeze relay
+
+    """
+
+  stderr = "torn: trip_time needs a counter that frozen relay can't keep\n"
+  with_tool(() => {
+    expect run_command("fix -", input: input) == CommandResult { exit_code: 1, stderr }
+  })
+}
+
+test "fix refuses a read that's torn for a frozen reader" with scenarios {
+  input = """
+    participant governor width 4
+    participant meter width 4
+    field gate at 3 size 2 writer governor
+    freeze meter
+
+    """
+
+  stderr = "torn: gate needs a counter that frozen meter can't check\n"
+  with_tool(() => {
+    expect run_command("fix -", input: input) == CommandResult { exit_code: 1, stderr }
+  })
+}
+
+test "fix lists every reason by its kind, and says nothing of room" with scenarios {
+  input = """
+    block 8
+    participant governor width 4
+    participant relay width 1
+    field speed at 0 size 4 writer governor
+    field trip_time at 4 size 3 writer relay
+    field mode at 7 size 1 writer governor
+    freeze relay
+
+    """
+
+  stderr = """
+    torn: governor can undo pinned trip_time when it changes pinned mode
+    torn: trip_time needs a counter that frozen relay can't keep
+    torn: speed needs a counter that frozen relay can't check
+
+    """
+
+  with_tool(() => {
+    expect run_command("fix -", input: input) == CommandResult { exit_code: 1, stderr }
+  })
+}
