@@ -4,6 +4,16 @@ import server/scenarios { CommandResult, run_command, write_file }
 
 pub fn with_tool(scene: fn()) { scenarios.run(main, autostart: false, scene) }
 
+// This is written out again, so that a slip in report.stet's wording fails a test.
+pub const protocol = """
+  A writer adds 1 to its counter before an update, and 1 after it. A reader reads
+  the counters, the fields and the counters again, and starts over unless each
+  counter was even and unchanged. It has to finish before a counter can repeat.
+
+  """
+
+pub const safe_with_counters = "No hazards, if the counters are used as follows.\n" + protocol
+
 pub const crowded = """
   participant governor width 4
   participant relay width 1

@@ -1,6 +1,6 @@
 // The counters that `fix` adds, and the limits that both commands give.
 import server/scenarios { CommandResult, run_command }
-import ../main { with_tool }
+import ../main { safe_with_counters, with_tool }
 
 test "fix leaves a gap before a new counter, so that it's in one unit" with scenarios {
   input = """
@@ -64,14 +64,6 @@ test "the use of a counter is spelled out for a field that's in two groups" with
     expect apart.stderr.contains("Guard left") and not apart.stderr.contains(warning)
   })
 }
-
-pub const safe_with_counters = """
-  No hazards, if the counters are used as follows.
-  A writer adds 1 to its counter before an update, and 1 after it. A reader reads
-  the counters, the fields and the counters again, and starts over unless each
-  counter was even and unchanged. It has to finish before a counter can repeat.
-
-  """
 
 const split_counter = """
   participant governor width 4

@@ -1,7 +1,6 @@
 // Frozen controllers, and the counters that they're exempt from.
 import server/scenarios { CommandResult, run_command }
-import ../main { with_tool }
-import ./counters { safe_with_counters }
+import ../main { safe_with_counters, with_tool }
 
 test "fix guards a value that a frozen controller reads whole" with scenarios {
   input = """

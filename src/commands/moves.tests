@@ -1,6 +1,6 @@
 // What `fix` moves, and where to.
 import server/scenarios { CommandResult, run_command }
-import ../main { crowded, with_tool }
+import ../main { crowded, protocol, with_tool }
 
 test "fix prints a layout that passes check, and says what it changed" with scenarios {
   stdout =
@@ -8,10 +8,7 @@ test "fix prints a layout that passes check, and says what it changed" with scen
   stderr = """
     Move tripped from byte 2 to byte 4.
     Guard speed with speed_seq at byte 2, which repeats after 128 updates.
-    A writer adds 1 to its counter before an update, and 1 after it. A reader reads
-    the counters, the fields and the counters again, and starts over unless each
-    counter was even and unchanged. It has to finish before a counter can repeat.
-    The new layout takes 8 bytes.
+    {protocol}The new layout takes 8 bytes.
 
     """
 

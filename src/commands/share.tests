@@ -1,6 +1,6 @@
 // The counters that `fix --share` merges.
 import server/scenarios { CommandResult, run_command }
-import ../main { with_tool }
+import ../main { protocol, with_tool }
 
 const two_values = """
   participant governor width 4
@@ -14,10 +14,7 @@ test "fix --share gives a writer's values one counter" with scenarios {
   stdout = two_values + "counter governor_seq at 8 size 2 writer governor guards speed power\n"
   stderr = """
     Guard speed and power with governor_seq at bytes 8-9, which repeats after 32,768 updates.
-    A writer adds 1 to its counter before an update, and 1 after it. A reader reads
-    the counters, the fields and the counters again, and starts over unless each
-    counter was even and unchanged. It has to finish before a counter can repeat.
-    The new layout takes 12 bytes.
+    {protocol}The new layout takes 12 bytes.
 
     """
 
