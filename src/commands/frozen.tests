@@ -1,6 +1,6 @@
 // Frozen controllers, and the counters that they're exempt from.
 import server/scenarios { CommandResult, run_command }
-import ../main { safe_with_counters, with_tool }
+import ../main { protocol, safe_with_counters, with_tool }
 
 test "fix guards a value that a frozen controller reads whole" with scenarios {
   input = """
@@ -155,5 +155,81 @@ test "fix lists every reason by its kind, and says nothing of room" with scenari
 
   with_tool(() => {
     expect run_command("fix -", input: input) == CommandResult { exit_code: 1, stderr }
+  })
+}
+
+const two_writers = """
+  participant governor width 2
+  participant exciter width 2
+  participant scada width 2
+  participant meter width 2
+  field speed at 0 size 2 writer governor readers scada meter
+  field mvar at 2 size 4 writer exciter readers scada meter
+  group point fields speed mvar
+  counter governor_seq at 6 size 2 writer governor guards point
+  counter exciter_seq at 8 size 2 writer exciter guards point
+  freeze meter
+
+  """
+
+test "a reader that's exempt from one of a group's counters still checks the other" with scenarios {
+  input = two_writers + "exempt meter from exciter_seq\n"
+  stdout = """
+    Torn read: meter can get old and new bytes of point together.
+      It ends up with the old byte 5 (mvar) and the new byte 2 (mvar).
+                                                    byte 2 (mvar)  byte 5 (mvar)
+        1.  exciter  writes bytes 2-3               now new
+        2.  meter    checks counters in bytes 6-7
+        3.  meter    reads bytes 0-5 in 3 accesses  gets new       gets old
+        4.  meter    checks counters in bytes 6-7
+        5.  exciter  writes bytes 4-5                              now new
+
+    1 hazard. Run `torn fix` for a proposal.
+
+    """
+
+  with_tool(() => {
+    expect run_command("check -", input: input) == CommandResult { exit_code: 1, stdout }
+  })
+}
+
+test "a controller that isn't frozen can't be exempted" with scenarios {
+  input = two_writers + "exempt scada from exciter_seq\n"
+  stderr = "torn: -:11: scada isn't frozen\n"
+  with_tool(() => {
+    expect run_command("check -", input: input) == CommandResult { exit_code: 2, stderr }
+  })
+}
+
+test "fix exempts frozen readers in the participants' order, and not the freeze line's"
+    with scenarios {
+  input = """
+    participant governor width 4
+    participant scada width 2
+    participant meter width 4
+    participant logger width 4
+    field speed at 0 size 4 writer governor readers scada logger
+    field power at 4 size 4 writer governor readers scada meter logger
+    freeze logger meter
+
+    """
+
+  stdout = input + """
+    counter speed_seq at 8 size 2 writer governor guards speed
+    counter power_seq at 10 size 2 writer governor guards power
+    exempt meter from power_seq
+    exempt logger from speed_seq power_seq
+
+    """
+
+  stderr = """
+    Guard speed with speed_seq at bytes 8-9, which repeats after 32,768 updates.
+    Guard power with power_seq at bytes 10-11, which repeats after 32,768 updates.
+    {protocol}The new layout takes 12 bytes.
+
+    """
+
+  with_tool(() => {
+    expect run_command("fix -", input: input) == CommandResult { stdout, stderr }
   })
 }

@@ -95,3 +95,36 @@ test "check shows a torn read whose first byte shares a unit with another writer
     expect run_command("check -", input: input) == CommandResult { exit_code: 1, stdout }
   })
 }
+
+test "check shows the torn reads before the lost updates" with scenarios {
+  input = """
+    participant governor width 4
+    participant relay width 1
+    field gate at 0 size 2 writer governor
+    field trip at 2 size 1 writer relay
+
+    """
+
+  stdout = """
+    Torn read: relay can get old and new bytes of gate together.
+      It ends up with the old byte 0 (gate) and the new byte 1 (gate).
+                                        byte 0 (gate)  byte 1 (gate)
+        1.  relay     reads byte 0      gets old
+        2.  governor  writes bytes 0-3  now new        now new
+        3.  relay     reads byte 1                     gets new
+
+    Lost update: governor can undo relay's update to trip.
+      It rewrites 4 bytes at a time to change gate.
+                                             byte 2 (trip)
+        1.  governor  reads bytes 0-3        gets old
+        2.  relay     writes byte 2          now new
+        3.  governor  writes back bytes 0-3  old again
+
+    2 hazards. Run `torn fix` for a proposal.
+
+    """
+
+  with_tool(() => {
+    expect run_command("check -", input: input) == CommandResult { exit_code: 1, stdout }
+  })
+}
