@@ -4,15 +4,16 @@ part proofs/plan
 
 import sorted { SortedMap }
 import ./bundles { Bundle }
+import ./guards
 import ./hazards
-import ./layout { Layout, ParticipantId, Slot, SlotId, Value, ValueId }
+import ./layout { Layout, Slot, SlotId }
 import ./nesting
 import ./obstacles { Obstacles }
 import ./pins { Pins }
 import ./refusals { Reason }
 import ./rules
-import ./space { Request, Space, Tenant, Writer }
-import ./span { Span, Width }
+import ./space { Request, Space, Tenant }
+import ./span { Span }
 
 // The search isn't exhaustive, so a smaller layout may exist.
 pub data NoRoom { smallest_found: Int }
@@ -20,14 +21,8 @@ pub data NoRoom { smallest_found: Int }
 // Something that can't be changed is in the way.
 pub data Blocked { reasons: List<Reason> }
 
-// A counter of this size takes two billion updates to repeat, so a larger one would waste room.
-const largest_counter = 4
-
 // One bundle was in the way of another. Each is a position in the list of them.
 type Eviction { victim: Size, by: Size }
-
-// A counter that has no bytes yet. `stem` is what it's named after.
-type NewCounter { stem: Text, writer: ParticipantId, size: Int, guarded: List<ValueId> }
 
 // Existing slots keep their ids, and any new counters follow them. With `share`, a writer's new
 // counters of one size are merged.
@@ -110,7 +105,7 @@ fn arrange_to_fit(block: Layout, pinned: Pins, share: Bool) -> Layout {
 fn find_obstacles(block: Layout, pinned: Pins) -> Obstacles {
   var tenants = List<Tenant>()
   for id: SlotId, slot in block.slots {
-    if pinned[id] { tenants.push(tenant(block, slot)) }
+    if pinned[id] { tenants.push(space.tenant_of(block, slot)) }
   }
 
   Obstacles(block.reserved, tenants)
@@ -161,15 +156,20 @@ fn arrange(
   (staying, moving) = choose_moves(block, gathered, obstacles, move_all)
   var proposal = copy block, room = Space(obstacles)
   for slot in staying.sorted_by(slot => slot.bytes.start) {
-    if not room.keep(tenant(block, slot)) { panic("the slots that stay share no unit") }
+    if not room.keep(space.tenant_of(block, slot)) { panic("the slots that stay share no unit") }
   }
 
   // Each writer's slots go together, so that they fill its units, and wider writers go first.
   for bundle in moving.sorted_by(
-    bundle => (-writer(block, bundle.writer).width, bundle.writer, -bundle.alignment, -bundle.size)
+    bundle => (
+      -space.writer_of(block, bundle.writer).width,
+      bundle.writer,
+      -bundle.alignment,
+      -bundle.size,
+    )
   ) {
     (size, alignment) = (bundle.size, bundle.stride())
-    base = room.allocate(Request { writer: writer(block, bundle.writer), size, alignment })
+    base = room.allocate(Request { writer: space.writer_of(block, bundle.writer), size, alignment })
     for member in bundle.members {
       start = base + member.offset
       edit bytes = proposal.slots[member.slot].bytes
@@ -177,7 +177,7 @@ fn arrange(
     }
   }
 
-  add_counters(edit proposal, edit room, share)
+  guards.add(edit proposal, edit room, share)
   proposal
 }
 
@@ -198,7 +198,8 @@ fn choose_moves(
     bundle => move_all
       or bundle.must_move
       or bundle.members.any(
-        member => obstacles.blocked_until(tenant(block, block.slots[member.slot])) is not none
+        member => obstacles.blocked_until(space.tenant_of(block, block.slots[member.slot]))
+          is not none
       )
   )
 
@@ -206,7 +207,7 @@ fn choose_moves(
   for id in block.slots_by_offset() {
     at = bundle_of[id] else continue
     if moves[at] { continue }
-    if trial.keep(tenant(block, block.slots[id])) {
+    if trial.keep(space.tenant_of(block, block.slots[id])) {
       last_kept = at
     } else {
       moves[at] = true
@@ -255,141 +256,6 @@ fn undo_needless_moves(
   }
 }
 
-// Each writer of a value gets its own counter, since two couldn't increment one safely. Counters of
-// different sizes are never merged: the larger could take a reader several accesses, and the
-// smaller would repeat sooner.
-fn choose_counters(block: Layout, share: Bool) -> List<NewCounter> {
-  require block.has_valid_ids()
-  claim every counter in result { fits_accesses(block, counter) }
-  claim every at in 0..block.values.size { is_provided_for(block, result, at) }
-
-  var counters = List<NewCounter>(), shared_at = Map<(ParticipantId, Int), Size>()
-  for id: ValueId, value in block.values {
-    invariant every counter in counters { fits_accesses(block, counter) }
-    invariant are_positions(shared_at, counters)
-    invariant every at in 0..Int(id) { is_provided_for(block, counters, at) }
-
-    if not rules.is_too_wide(block, value) and not hazards.can_tear(block, value) { continue }
-    writers = block.writers(value)
-    for count, writer in writers {
-      invariant every counter in counters { fits_accesses(block, counter) }
-      invariant are_positions(shared_at, counters)
-      invariant every at in 0..Int(id) { is_provided_for(block, counters, at) }
-      invariant every done in writers[..count] { will_have_counter(block, counters, Int(id), done) }
-
-      if block.is_guarded(value, writer) { continue }
-      size = min(block.narrowest_access(value, writer), largest_counter)
-      writer_name = block.participants[writer].name
-      if shared_at.get((writer, size)) is some(at) {
-        counters[at].stem = writer_name
-        counters[at].guarded.push(id)
-        continue
-      }
-
-      if share { shared_at[(writer, size)] = counters.size }
-      stem = if writers.size == 1 { value.name } else { "{value.name}_{writer_name}" }
-      counters.push(NewCounter { stem, writer, size, guarded: [id] })
-    }
-  }
-
-  counters
-}
-
-fn add_counters(edit block: Layout, edit room: Space, share: Bool) {
-  require block.has_valid_ids()
-  claim rules.keeps_layout(old block, block)
-  claim rules.torn_values_are_guarded(old block, block)
-  claim rules.new_counters_take_one_access(block, (old block).slots.size)
-  claim rules.new_counters_exempt_frozen_readers(block, (old block).slots.size)
-
-  var names = Set.of(block.slots.map(slot => slot.name) + block.values.map(value => value.name))
-  counters = choose_counters(block, share)
-  for at, counter in counters {
-    invariant rules.keeps_layout(old block, block)
-    invariant rules.new_counters_take_one_access(block, (old block).slots.size)
-    invariant rules.new_counters_exempt_frozen_readers(block, (old block).slots.size)
-    invariant block.slots[..(old block).slots.size] == (old block).slots[..]
-    invariant every done in counters[..at] { are_guarded(block, done.guarded, done.writer) }
-
-    size = counter.size
-    start = room.allocate(Request { writer: writer(block, counter.writer), size, alignment: size })
-    bytes = Span { start, end: start + size }
-    name = new_name(edit names, "{counter.stem}_seq")
-    exempt = frozen_readers(block, counter.guarded)
-    block.slots.push(Slot { name, bytes, writer: counter.writer, exempt })
-    added = SlotId.at(block.slots, block.slots.size - 1)
-    for count, id in counter.guarded {
-      invariant rules.keeps_layout(old block, block)
-      invariant rules.new_counters_take_one_access(block, (old block).slots.size)
-      invariant rules.new_counters_exempt_frozen_readers(block, (old block).slots.size)
-      invariant every done in counters[..at] { are_guarded(block, done.guarded, done.writer) }
-      invariant are_guarded(block, counter.guarded[..count], counter.writer)
-
-      proof aligned_counter_takes_one_access(block, block.values[id], counter.writer, bytes)
-      block.values[id].counters.push(added)
-    }
-  }
-
-  proof chosen_counters_are_enough(old block, block, counters)
-}
-
-// Returns each frozen reader of these values once, in the participants' order.
-fn frozen_readers(block: Layout, ids: [ValueId]) -> List<ParticipantId> {
-  proved require block.has_valid_ids() and every id in ids { Int(id) < block.values.size }
-  claim every id in ids {
-    rules.exempts_frozen_readers(block, block.values[id], result)
-  }
-
-  var readers =
-    ids.flat_map(id => block.values[id].readers.filter(who => block.participants[who].is_frozen))
-  readers.sort()
-  readers.dedup()
-  readers
-}
-
-// Widths are powers of two, so no unit of that size or more has an edge inside such a counter.
-proof fn aligned_counter_takes_one_access(
-  block: Layout,
-  value: Value,
-  id: ParticipantId,
-  bytes: Span,
-) {
-  require block.has_ids_of(value) and Int(id) < block.participants.size
-  require bytes.size() is 1 | 2 | 4 and bytes.start % bytes.size() == 0
-  require bytes.size() <= block.participants[id].write_width
-  require every reader in value.readers {
-    reader == id or bytes.size() <= block.participants[reader].read_width
-  }
-
-  claim rules.is_accessed_at_once(block, value, id, bytes)
-
-  aligned_is_in_one_unit(bytes, block.participants[id].write_width)
-}
-
-proof fn aligned_is_in_one_unit(bytes: Span, width: Width) {
-  require bytes.size() is 1 | 2 | 4 and bytes.start % bytes.size() == 0 and bytes.size() <= width
-  claim rules.are_in_one_unit(bytes, bytes, width)
-}
-
-fn new_name(edit names: Set<Text>, wanted: Str) -> Text {
-  var name: Text = wanted, number = 1
-  while names.has(name) {
-    number += 1
-    name = "{wanted}{number}"
-  }
-
-  names.add(name)
-  name
-}
-
-fn writer(block: Layout, id: ParticipantId) -> Writer {
-  Writer { id, width: block.participants[id].write_width }
-}
-
-fn tenant(block: Layout, slot: Slot) -> Tenant {
-  Tenant { writer: writer(block, slot.writer), bytes: slot.bytes }
-}
-
 fn tenants_of(block: Layout, bundle: Bundle) -> List<Tenant> {
-  bundle.members.map(member => tenant(block, block.slots[member.slot]))
+  bundle.members.map(member => space.tenant_of(block, block.slots[member.slot]))
 }

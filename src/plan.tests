@@ -1,3 +1,4 @@
+import ./layout { ParticipantId, Value }
 import ./model
 import ./samples
 import ./syntax

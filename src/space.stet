@@ -1,6 +1,6 @@
 // Hands out room in a block, so that no writer's unit holds another writer's bytes.
 import sorted { SortedMap }
-import ./layout { ParticipantId }
+import ./layout { Layout, ParticipantId, Slot }
 import ./obstacles { Obstacles }
 import ./span { Span, Width }
 
@@ -9,6 +9,14 @@ pub data Writer { id: ParticipantId, width: Width }
 pub data Request { writer: Writer, size: Int, alignment: Int } where size >= 1, alignment >= 1
 
 pub data Tenant { writer: Writer, bytes: Span }
+
+pub fn writer_of(block: Layout, id: ParticipantId) -> Writer {
+  Writer { id, width: block.participants[id].write_width }
+}
+
+pub fn tenant_of(block: Layout, slot: Slot) -> Tenant {
+  Tenant { writer: writer_of(block, slot.writer), bytes: slot.bytes }
+}
 
 // Tenants are linked in order of offset, after a first node that has none.
 type Node { tenant: Tenant?, next: Size? }

@@ -1,66 +1,5 @@
-// The terms and lemmas behind the claims about new counters and frozen controllers in plan.stet.
+// The terms and lemmas behind the claims in plan.stet.
 part of plan
-
-// It's no wider than its writer's writes, or the reads of anyone else who reads what it guards.
-spec fn fits_accesses(block: Layout, counter: NewCounter) -> Bool {
-  Int(counter.writer) < block.participants.size
-    and counter.size is 1 | 2 | 4
-    and counter.size <= block.participants[counter.writer].write_width
-    and every id in counter.guarded {
-      Int(id) < block.values.size and every reader in block.values[id].readers {
-        reader == counter.writer or counter.size <= block.participants[reader].read_width
-      }
-    }
-}
-
-spec fn are_positions(shared_at: Map<(ParticipantId, Int), Size>, counters: [NewCounter]) -> Bool {
-  every key, at in shared_at {
-    at < counters.size and counters[at].writer == key.0 and counters[at].size == key.1
-  }
-}
-
-spec fn will_have_counter(
-  block: Layout,
-  counters: [NewCounter],
-  value: Int,
-  writer: ParticipantId,
-) -> Bool {
-  rules.has_counter(block, block.values[value], writer) or any counter in counters {
-    counter.writer == writer and any id in counter.guarded { Int(id) == value }
-  }
-}
-
-spec fn is_provided_for(block: Layout, counters: [NewCounter], value: Int) -> Bool {
-  rules.is_always_read_whole(block, block.values[value])
-    or every field in block.values[value].fields {
-      will_have_counter(block, counters, value, block.slots[field].writer)
-    }
-}
-
-spec fn are_guarded(block: Layout, values: [ValueId], writer: ParticipantId) -> Bool {
-  every id in values { rules.has_counter(block, block.values[id], writer) }
-}
-
-proof fn chosen_counters_are_enough(block: Layout, proposal: Layout, counters: [NewCounter]) {
-  require block.has_valid_ids() and proposal.has_valid_ids() and rules.keeps_layout(block, proposal)
-  require proposal.slots[..block.slots.size] == block.slots[..]
-  require every at in 0..block.values.size { is_provided_for(block, counters, at) }
-  require every counter in counters {
-    fits_accesses(block, counter) and are_guarded(proposal, counter.guarded, counter.writer)
-  }
-
-  claim rules.torn_values_are_guarded(block, proposal)
-
-  prove every value in block.values {
-    every reader in value.readers {
-      if rules.is_read_whole(block, value, reader) { rules.is_read_whole(proposal, value, reader) }
-    }
-  } by {
-    if rules.is_read_whole(block, value, reader) {
-      read_stays_whole(block, proposal, value, reader)
-    }
-  }
-}
 
 // All that a frozen controller reads is pinned, so a read that was whole still is.
 proof fn frozen_readers_are_suited(block: Layout, proposal: Layout) {
@@ -73,15 +12,8 @@ proof fn frozen_readers_are_suited(block: Layout, proposal: Layout) {
       if block.participants[reader].is_frozen { rules.is_read_whole(proposal, value, reader) }
     }
   } by {
-    if block.participants[reader].is_frozen { read_stays_whole(block, proposal, value, reader) }
+    if block.participants[reader].is_frozen {
+      guards.read_stays_whole(block, proposal, value, reader)
+    }
   }
-}
-
-proof fn read_stays_whole(block: Layout, proposal: Layout, value: Value, reader: ParticipantId) {
-  require block.has_ids_of(value) and Int(reader) < block.participants.size
-  require proposal.participants == block.participants
-    and rules.keeps_slots(block.slots, proposal.slots)
-  require every id in value.fields { rules.stays(block, proposal, id) }
-  require rules.is_read_whole(block, value, reader)
-  claim rules.is_read_whole(proposal, value, reader)
 }
