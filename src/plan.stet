@@ -2,27 +2,23 @@
 // the lowest free bytes, and adds counters to the values that moving can't mend.
 part proofs/plan
 
-import sorted { SortedMap }
 import ./bundles { Bundle }
 import ./guards
 import ./hazards
-import ./layout { Layout, Slot, SlotId }
+import ./layout { Layout, SlotId }
+import ./moves
 import ./nesting
 import ./obstacles { Obstacles }
 import ./pins { Pins }
 import ./refusals { Reason }
 import ./rules
-import ./space { Request, Space, Tenant }
-import ./span { Span }
+import ./space { Tenant }
 
 // The search isn't exhaustive, so a smaller layout may exist.
 pub data NoRoom { smallest_found: Int }
 
 // Something that can't be changed is in the way.
 pub data Blocked { reasons: List<Reason> }
-
-// One bundle was in the way of another. Each is a position in the list of them.
-type Eviction { victim: Size, by: Size }
 
 // Existing slots keep their ids, and any new counters follow them. With `share`, a writer's new
 // counters of one size are merged.
@@ -153,109 +149,7 @@ fn arrange(
   claim rules.new_counters_take_one_access(result, block.slots.size)
   claim rules.new_counters_exempt_frozen_readers(result, block.slots.size)
 
-  (staying, moving) = choose_moves(block, gathered, obstacles, move_all)
-  var proposal = copy block, room = Space(obstacles)
-  for slot in staying.sorted_by(slot => slot.bytes.start) {
-    if not room.keep(space.tenant_of(block, slot)) { panic("the slots that stay share no unit") }
-  }
-
-  // Each writer's slots go together, so that they fill its units, and wider writers go first.
-  for bundle in moving.sorted_by(
-    bundle => (
-      -space.writer_of(block, bundle.writer).width,
-      bundle.writer,
-      -bundle.alignment,
-      -bundle.size,
-    )
-  ) {
-    (size, alignment) = (bundle.size, bundle.stride())
-    base = room.allocate(Request { writer: space.writer_of(block, bundle.writer), size, alignment })
-    for member in bundle.members {
-      start = base + member.offset
-      edit bytes = proposal.slots[member.slot].bytes
-      bytes = Span { start, end: start + bytes.size() }
-    }
-  }
-
+  var (proposal, room) = moves.apply(block, gathered, obstacles, move_all)
   guards.add(edit proposal, edit room, share)
   proposal
-}
-
-// Returns the unpinned slots that stay, and the bundles that move. A pinned slot drives other
-// writers out of its unit. Among the rest, of two writers in a unit, the first stays.
-fn choose_moves(
-  block: Layout,
-  gathered: [Bundle],
-  obstacles: Obstacles,
-  move_all: Bool,
-) -> (List<Slot>, List<Bundle>) {
-  var bundle_of = SideTable<SlotId, Size?>.filled(block.slots, none)
-  for at, bundle in gathered {
-    for member in bundle.members { bundle_of[member.slot] = at }
-  }
-
-  var moves = gathered.map(
-    bundle => move_all
-      or bundle.must_move
-      or bundle.members.any(
-        member => obstacles.blocked_until(space.tenant_of(block, block.slots[member.slot]))
-          is not none
-      )
-  )
-
-  var trial = Space(obstacles), last_kept: Size = 0, evictions = List<Eviction>()
-  for id in block.slots_by_offset() {
-    at = bundle_of[id] else continue
-    if moves[at] { continue }
-    if trial.keep(space.tenant_of(block, block.slots[id])) {
-      last_kept = at
-    } else {
-      moves[at] = true
-      evictions.push(Eviction { victim: at, by: last_kept })
-    }
-  }
-
-  undo_needless_moves(block, gathered, evictions, edit moves)
-  var staying = List<Slot>(), moving = List<Bundle>()
-  for at, bundle in gathered {
-    if moves[at] {
-      moving.push(bundle)
-    } else {
-      for member in bundle.members { staying.push(block.slots[member.slot]) }
-    }
-  }
-
-  (staying, moving)
-}
-
-// A bundle may drive one out of a unit, and then be driven out of a later unit itself. Its victim
-// stays after all, unless something that stays is in the way.
-fn undo_needless_moves(
-  block: Layout,
-  gathered: [Bundle],
-  evictions: [Eviction],
-  edit moves: [Bool],
-) {
-  // A victim's turn comes after that of the bundle that drove it out, which has the lower offset.
-  var turn = List.filled(gathered.size, 0)
-  for eviction in reverse evictions { turn[eviction.victim] = turn[eviction.by] + 1 }
-  doubtful = evictions.filter(eviction => moves[eviction.by]).map(eviction => eviction.victim)
-  if doubtful.is_empty() { return }
-
-  var staying = SortedMap<Int, Tenant>()
-  for at, bundle in gathered {
-    if moves[at] { continue }
-    for member in tenants_of(block, bundle) { _ = staying.put(member.bytes.start, member) }
-  }
-
-  for at in doubtful.sorted_by(at => turn[at]) {
-    members = tenants_of(block, gathered[at])
-    if not members.all(member => space.fits_among(staying, member)) { continue }
-    moves[at] = false
-    for member in members { _ = staying.put(member.bytes.start, member) }
-  }
-}
-
-fn tenants_of(block: Layout, bundle: Bundle) -> List<Tenant> {
-  bundle.members.map(member => space.tenant_of(block, block.slots[member.slot]))
 }

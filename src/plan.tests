@@ -1,6 +1,7 @@
-import ./layout { ParticipantId, Value }
+import ./layout { ParticipantId, Slot, Value }
 import ./model
 import ./samples
+import ./span { Span }
 import ./syntax
 
 fn places(text: Str) -> List<Text> {

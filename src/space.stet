@@ -35,7 +35,7 @@ pub fn Space.new(take obstacles: Obstacles) -> Space { Space { obstacles } }
 // Takes bytes that are past all others, unless that would put two writers in one unit. They
 // have to be clear of the obstacles already.
 pub fn Space.keep(edit self, tenant: Tenant) -> Bool {
-  if tenant.bytes.start < first_free(@nodes[@last].tenant, tenant.writer) { return false }
+  if not can_follow(@nodes[@last].tenant, tenant) { return false }
   @link(@last, tenant)
   true
 }
@@ -50,7 +50,7 @@ pub fn Space.allocate(edit self, request: Request) -> Int {
     tenant = Tenant { writer: request.writer, bytes: Span { start, end: start + request.size } }
     if @nodes[at].next is some(next)
         and @nodes[next].tenant is some(after)
-        and after.bytes.start < first_free(tenant, after.writer) {
+        and not can_follow(tenant, after) {
       at = next
       continue
     }
@@ -70,9 +70,14 @@ pub fn Space.allocate(edit self, request: Request) -> Int {
 pub fn fits_among(tenants: SortedMap<Int, Tenant>, tenant: Tenant) -> Bool {
   start = tenant.bytes.start
   before = tenants.iter().less_than(start).descending().first()?.value
-  if start < first_free(before, tenant.writer) { return false }
+  if not can_follow(before, tenant) { return false }
   after = tenants.iter().greater_than(start).first()?.value else return true
-  after.bytes.start >= first_free(tenant, after.writer)
+  can_follow(tenant, after)
+}
+
+// Whether a tenant is far enough past another that they put no two writers in one unit.
+pub fn can_follow(before: Tenant?, tenant: Tenant) -> Bool {
+  tenant.bytes.start >= first_free(before, tenant.writer)
 }
 
 // Returns the lowest offset that a writer may use after a tenant. Widths are powers of two, so a
