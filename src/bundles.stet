@@ -2,8 +2,9 @@
 // it's placed at its alignment.
 import ./counters
 import ./hazards
-import ./layout { Layout, ParticipantId, SlotId, Value, ValueId }
+import ./layout { Layout, ParticipantId, Slot, SlotId, Value, ValueId }
 import ./pins { Pins }
+import ./span { Width }
 
 pub data Member { slot: SlotId, offset: Int }
 
@@ -12,15 +13,9 @@ pub data Bundle {
   writer: ParticipantId,
   members: List<Member>,
   size: Int,
-  alignment: Int,
+  alignment: Int,  // If it moves, it goes to a multiple of this.
+  priority: Int,   // Of one writer's bundles that move, those with more are placed first.
   must_move: Bool = false,
-  is_narrow_counter: Bool = false,  // Everyone who uses it could do so in one access.
-}
-
-// If it moves, it goes to a multiple of this. Its turn still goes by `alignment`, so that a counter
-// displaces nothing that's ahead of it.
-pub fn Bundle.stride(self) -> Int {
-  if @is_narrow_counter { one_access_alignment(@size) } else { @alignment }
 }
 
 // Every slot that isn't pinned is in exactly one of the bundles that this returns. The values in
@@ -29,14 +24,7 @@ pub fn gather(block: Layout, pinned: Pins, skipped: Set<ValueId> = Set()) -> Lis
   (widest, counter_widths) = (block.widest_access(), counters.narrowest_accesses(block))
   var bundles = List<Bundle>()
   for id: SlotId, slot in block.slots {
-    size = slot.bytes.size()
-    bundles.push(Bundle {
-      writer: slot.writer,
-      members: [Member { slot: id, offset: 0 }],
-      size,
-      alignment: min(1 << size.trailing_zeros(), widest),
-      is_narrow_counter: counter_widths[id] is some(width) and size <= width,
-    })
+    bundles.push(bundle_alone(id, slot, widest, counter_widths[id]))
   }
 
   // Where values share a field, the one with the least room goes first, and is nested in the
@@ -54,6 +42,21 @@ pub fn gather(block: Layout, pinned: Pins, skipped: Set<ValueId> = Set()) -> Lis
 
   bundles.retain(bundle => bundle.members.any(member => not pinned[member.slot]))
   bundles
+}
+
+// A slot has its natural alignment, or more if it's a counter that all of its users could then
+// access at once. That gives it no more priority, so it displaces nothing that's ahead of it.
+fn bundle_alone(id: SlotId, slot: Slot, widest: Int, counter_width: Width?) -> Bundle {
+  size = slot.bytes.size()
+  natural = min(1 << size.trailing_zeros(), widest)
+  is_small_counter = counter_width is some(width) and size <= width
+  Bundle {
+    writer: slot.writer,
+    members: [Member { slot: id, offset: 0 }],
+    size,
+    alignment: if is_small_counter { one_access_alignment(size) } else { natural },
+    priority: natural,
+  }
 }
 
 // Whether the value has one writer, no guard and no pinned field.
@@ -89,7 +92,14 @@ fn merge(bundles: [Bundle], parts: [Size], room: Int) -> Bundle? {
 
   alignment = one_access_alignment(size)
   must_move = parts.any(at => bundles[at].must_move)
-  Bundle { writer: bundles[parts[0]].writer, members, size, alignment, must_move }
+  Bundle {
+    writer: bundles[parts[0]].writer,
+    members,
+    size,
+    alignment,
+    priority: alignment,
+    must_move,
+  }
 }
 
 // At a multiple of this power of two, these bytes can't cross the edge of any unit that could hold

@@ -5,7 +5,7 @@ fn bundles_of(lines: Str) -> List<Text> {
   block = syntax.parse("participant a width 8\nparticipant b width 2\n" + lines)
   gather(block, pins.find(block)).map(bundle => {
     members = bundle.members.map(member => "{block.slots[member.slot].name}+{member.offset}")
-    "{members.join(" ")} /{bundle.stride()}{if bundle.must_move { " moves" } else { "" }}"
+    "{members.join(" ")} /{bundle.alignment}{if bundle.must_move { " moves" } else { "" }}"
   })
 }
 

@@ -33,7 +33,7 @@ pub fn apply(
   for at in placing_order(block, gathered, staying) {
     bundle = gathered[at]
     writer = space.writer_of(block, bundle.writer)
-    base = room.allocate(Request { writer, size: bundle.size, alignment: bundle.stride() })
+    base = room.allocate(Request { writer, size: bundle.size, alignment: bundle.alignment })
     for member in bundle.members {
       start = base + member.offset
       edit bytes = moved.slots[member.slot].bytes
@@ -125,7 +125,7 @@ fn placing_order(block: Layout, gathered: [Bundle], staying: Staying) -> List<Si
   var moving = List.filled_by(gathered.size, at => Size(at)).filter(at => not staying.bundles[at])
   moving.sort_by(at => {
     bundle = gathered[at]
-    (-space.writer_of(block, bundle.writer).width, bundle.writer, -bundle.alignment, -bundle.size)
+    (-space.writer_of(block, bundle.writer).width, bundle.writer, -bundle.priority, -bundle.size)
   })
 
   moving
