@@ -416,6 +416,25 @@ test "in a chain of groups that each drive out the one before, every second one 
   expect moved_names(text) == "a0 a1 c0 c1"
 }
 
+test "of two groups whose neighbors leave, the one that first had a neighbor stays" {
+  lines = """
+    field a0 at 0 size 1 writer a readers a
+    field b0 at 1 size 1 writer b readers b
+    field c0 at 4 size 1 writer c readers c
+    field d0 at 5 size 1 writer d readers d
+    field x at 8 size 1 writer a
+    field c1 at 9 size 1 writer c readers c
+    field y at 12 size 1 writer c
+    field a1 at 13 size 1 writer a readers a
+    field d1 at 16 size 1 writer d readers d
+    field b1 at 17 size 1 writer b readers b
+
+    """
+
+  groups = ["a", "b", "c", "d"].map(who => "group {who} fields {who}0 {who}1\n").join("")
+  expect moved_names(four + lines + groups) == "a0 c0 d0 c1 a1 d1"
+}
+
 test "a group moves as one when a pinned field drives out a part of it" {
   lines = """
     field x at 0 size 1 writer a
