@@ -18,19 +18,33 @@ pub data Bundle {
   must_move: Bool = false,
 }
 
-// Every slot that isn't pinned is in exactly one of the bundles that this returns. The values in
-// `skipped` get no bundle of their own.
-pub fn gather(block: Layout, pinned: Pins, skipped: Set<ValueId> = Set()) -> List<Bundle> {
+// Returns the values that may get a bundle: those with one writer, no guard and no pinned field.
+pub fn candidates(block: Layout, pinned: Pins) -> List<ValueId> {
+  var found = List<ValueId>()
+  for id: ValueId, value in block.values {
+    if value.counters.is_empty()
+        and block.writers(value).size == 1
+        and not value.fields.any(field => pinned[field]) {
+      found.push(id)
+    }
+  }
+
+  found
+}
+
+// Bundles the fields of each of these candidates, if they fit one access. Every slot that isn't
+// pinned is in exactly one of the bundles that this returns.
+pub fn gather(block: Layout, pinned: Pins, values: [ValueId]) -> List<Bundle> {
   (widest, counter_widths) = (block.widest_access(), counters.narrowest_accesses(block))
   var bundles = List<Bundle>()
   for id: SlotId, slot in block.slots {
     bundles.push(bundle_alone(id, slot, widest, counter_widths[id]))
   }
 
-  // Where values share a field, the one with the least room goes first, and is nested in the
-  // others.
+  // Where values share a field, the one with the least room goes first, and its whole bundle
+  // becomes a part of the other's.
   var bundle_of = SideTable<SlotId, Size> { items: List.filled_by(bundles.size, at => at) }
-  for (room, at) in candidates(block, pinned, skipped).sorted() {
+  for (room, at) in values.map(at => (room_for(block, block.values[at]), at)).sorted() {
     value = block.values[at]
     parts = Set.of(value.fields.map(id => bundle_of[id])).keys()
     var merged = merge(bundles, parts, room) else continue
@@ -59,22 +73,9 @@ fn bundle_alone(id: SlotId, slot: Slot, widest: Int, counter_width: Width?) -> B
   }
 }
 
-// Whether the value has one writer, no guard and no pinned field.
-pub fn can_gather(block: Layout, pinned: Pins, value: Value) -> Bool {
-  value.counters.is_empty()
-    and block.writers(value).size == 1
-    and not value.fields.any(id => pinned[id])
-}
-
-// Returns the narrowest access to each value that's to be gathered, and its position.
-fn candidates(block: Layout, pinned: Pins, skipped: Set<ValueId>) -> List<(Int, ValueId)> {
-  var found = List<(Int, ValueId)>()
-  for at: ValueId, value in block.values {
-    if skipped.has(at) or not can_gather(block, pinned, value) { continue }
-    found.push((block.narrowest_access(value, block.slots[value.fields[0]].writer), at))
-  }
-
-  found
+// Returns the most bytes that one access to a candidate is sure to reach.
+fn room_for(block: Layout, value: Value) -> Int {
+  block.narrowest_access(value, block.slots[value.fields[0]].writer)
 }
 
 // Lays some bundles end to end, or returns none if they take more than `room` bytes.

@@ -3,7 +3,8 @@ import ./syntax
 // Describes each bundle as its members' offsets, its alignment and whether it has to move.
 fn bundles_of(lines: Str) -> List<Text> {
   block = syntax.parse("participant a width 8\nparticipant b width 2\n" + lines)
-  gather(block, pins.find(block)).map(bundle => {
+  pinned = pins.find(block)
+  gather(block, pinned, candidates(block, pinned)).map(bundle => {
     members = bundle.members.map(member => "{block.slots[member.slot].name}+{member.offset}")
     "{members.join(" ")} /{bundle.alignment}{if bundle.must_move { " moves" } else { "" }}"
   })
@@ -28,8 +29,8 @@ test "a group's fields are packed without padding, unless it's too wide" {
   expect bundles_of(fields + "group g fields y z") == ["x+0 /1", "y+0 /2", "z+0 /1"]
 }
 
-test "a group with less room is nested in one with more" {
-  expect bundles_of(fields + "group outer fields y x\ngroup inner fields x z")
+test "of two groups that overlap, the one with less room is kept together in the other's bundle" {
+  expect bundles_of(fields + "group roomy fields y x\ngroup tight fields x z")
     == ["y+0 x+2 z+3 /4 moves"]
 }
 

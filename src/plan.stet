@@ -2,7 +2,6 @@
 // the lowest free bytes, and adds counters to the values that moving can't mend.
 part proofs/plan
 
-import ./bundles { Bundle }
 import ./guards
 import ./hazards
 import ./layout { Layout, SlotId }
@@ -80,12 +79,12 @@ fn arrange_to_fit(block: Layout, pinned: Pins, share: Bool) -> Layout {
   }
 
   obstacles = find_obstacles(block, pinned)
-  mended = arrange_nested(block, pinned, obstacles, share, move_all: false)
+  mended = arrange(block, pinned, obstacles, share, move_all: false)
   var smallest_found = mended.used_size()
   if smallest_found > block.capacity() {
     // The slots that stayed may have left gaps too small to use, so move all that can be moved.
     // That may scatter a frozen writer's group, which is no reason to say that it needs a counter.
-    repacked = arrange_nested(block, pinned, obstacles, share, move_all: true)
+    repacked = arrange(block, pinned, obstacles, share, move_all: true)
     if refusals.find(block, pinned, repacked).is_empty() {
       if repacked.used_size() <= block.capacity() { return repacked }
       smallest_found = min(smallest_found, repacked.used_size())
@@ -107,9 +106,7 @@ fn find_obstacles(block: Layout, pinned: Pins) -> Obstacles {
   Obstacles(block.reserved, tenants)
 }
 
-// A group's bundle could get in the way of one that it's inside, by its padding or its alignment.
-// So it only gets one, in a further try, if the outer group turns out to need a counter without it.
-fn arrange_nested(
+fn arrange(
   block: Layout,
   pinned: Pins,
   obstacles: Obstacles,
@@ -122,34 +119,9 @@ fn arrange_nested(
   claim rules.new_counters_take_one_access(result, block.slots.size)
   claim rules.new_counters_exempt_frozen_readers(result, block.slots.size)
 
-  var outer = nesting.narrow_groups(block)
-  var inner = nesting.groups_inside(block, pinned, outer)
-  loop {
-    proposal = arrange(block, bundles.gather(block, pinned, inner), obstacles, share, move_all)
-    if inner.is_empty() { return proposal }
-
-    // An inner group hasn't had its own try yet, so its counter may still be spared.
-    outer.retain(id => inner.has(id) or proposal.values[id].counters == block.values[id].counters)
-    still_inner = nesting.groups_inside(block, pinned, outer)
-    if still_inner == inner { return proposal }
-    inner = still_inner
-  }
-}
-
-fn arrange(
-  block: Layout,
-  gathered: [Bundle],
-  obstacles: Obstacles,
-  share: Bool,
-  move_all: Bool,
-) -> Layout {
-  require block.has_valid_ids()
-  claim rules.keeps_layout(block, result)
-  claim rules.torn_values_are_guarded(block, result)
-  claim rules.new_counters_take_one_access(result, block.slots.size)
-  claim rules.new_counters_exempt_frozen_readers(result, block.slots.size)
-
-  var (proposal, room) = moves.apply(block, gathered, obstacles, move_all)
-  guards.add(edit proposal, edit room, share)
-  proposal
+  nesting.settle(block, pinned, gathered => {
+    var (proposal, room) = moves.apply(block, gathered, obstacles, move_all)
+    guards.add(edit proposal, edit room, share)
+    proposal
+  })
 }
