@@ -18,10 +18,7 @@ type NewCounter { stem: Text, writer: ParticipantId, size: Int, guarded: List<Va
 // merged.
 pub fn add(edit block: Layout, edit room: Space, share: Bool) {
   require block.has_valid_ids()
-  claim rules.keeps_layout(old block, block)
-  claim rules.torn_values_are_guarded(old block, block)
-  claim rules.new_counters_take_one_access(block, (old block).slots.size)
-  claim rules.new_counters_exempt_frozen_readers(block, (old block).slots.size)
+  claim are_added(old block, block)
 
   var names = Set.of(block.slots.map(slot => slot.name) + block.values.map(value => value.name))
   counters = choose(block, share)

@@ -3,6 +3,7 @@ import sorted { SortedMap }
 import ./bundles { Bundle }
 import ./layout { Layout, SlotId }
 import ./obstacles { Obstacles }
+import ./rules
 import ./space { Request, Space, Tenant }
 import ./span { Span }
 
@@ -23,6 +24,9 @@ pub fn apply(
   obstacles: Obstacles,
   move_all: Bool,
 ) -> (Layout, Space) {
+  claim rules.keeps_layout(block, result.0)
+  claim result.0.slots.size == block.slots.size and result.0.values == block.values
+
   contenders = if move_all { Contenders {} } else { find_contenders(block, gathered, obstacles) }
   staying = choose_staying(block, gathered, contenders)
   var moved = copy block, room = Space(obstacles)

@@ -1,5 +1,5 @@
-// Proposes a layout without hazards. It leaves slots where they are if it can, moves the others to
-// the lowest free bytes, and adds counters to the values that moving can't mend.
+// Proposes a layout without hazards. It tries one that leaves slots where they are if it can, then
+// one that's packed anew if that doesn't fit, and checks the result against every rule.
 part proofs/plan
 
 import ./guards
@@ -18,6 +18,9 @@ pub data NoRoom { smallest_found: Int }
 
 // Something that can't be changed is in the way.
 pub data Blocked { reasons: List<Reason> }
+
+// What every layout that's tried for a block has in common.
+type Planner { block: read Layout, pinned: read Pins, obstacles: Obstacles, share: Bool }
 
 // Existing slots keep their ids, and any new counters follow them. With `share`, a writer's new
 // counters of one size are merged.
@@ -48,7 +51,8 @@ pub fn propose(block: Layout, share: Bool = false) -> Layout fails NoRoom | Bloc
   }
 
   pinned = pins.find(block)
-  proposal = arrange_to_fit(block, pinned, share)
+  planner = Planner { block, pinned, obstacles: find_obstacles(block, pinned), share }
+  proposal = planner.find_layout_that_fits()
   if not pins.are_kept(block, pinned, proposal) { panic("the proposal moves a pinned slot") }
   if not rules.separates_writers(proposal) { panic("the proposal puts two writers in one unit") }
   if not rules.guards_wide_values(proposal) { panic("the proposal leaves a wide value unguarded") }
@@ -62,39 +66,45 @@ pub fn propose(block: Layout, share: Bool = false) -> Layout fails NoRoom | Bloc
   proposal
 }
 
-fn arrange_to_fit(block: Layout, pinned: Pins, share: Bool) -> Layout {
-  require block.has_valid_ids()
-  proved require rules.slots_are_apart(block) and pins.are_of(block, pinned)
+fn Planner.find_layout_that_fits(self) -> Layout {
+  require @block.has_valid_ids()
+  proved require rules.slots_are_apart(@block) and pins.are_of(@block, @pinned)
   claim if fails Blocked(e) {
-    not e.reasons.is_empty() and refusals.are_true(block, e.reasons)
+    not e.reasons.is_empty() and refusals.are_true(@block, e.reasons)
   }
 
-  claim if succeeds { refusals.needs_no_frozen_counter(block, result) }
-  claim if succeeds { refusals.frozen_reads_are_whole(block) }
-  claim if succeeds { rules.keeps_layout(block, result) }
-  claim if succeeds { rules.torn_values_are_guarded(block, result) }
-  claim if succeeds { rules.new_counters_take_one_access(result, block.slots.size) }
-  claim if succeeds {
-    rules.new_counters_exempt_frozen_readers(result, block.slots.size)
-  }
+  claim if succeeds { refusals.needs_no_frozen_counter(@block, result) }
+  claim if succeeds { refusals.frozen_reads_are_whole(@block) }
+  claim if succeeds { guards.are_added(@block, result) }
 
-  obstacles = find_obstacles(block, pinned)
-  mended = arrange(block, pinned, obstacles, share, move_all: false)
+  mended = @move_and_guard(move_all: false)
   var smallest_found = mended.used_size()
-  if smallest_found > block.capacity() {
+  if smallest_found > @block.capacity() {
     // The slots that stayed may have left gaps too small to use, so move all that can be moved.
     // That may scatter a frozen writer's group, which is no reason to say that it needs a counter.
-    repacked = arrange(block, pinned, obstacles, share, move_all: true)
-    if refusals.find(block, pinned, repacked).is_empty() {
-      if repacked.used_size() <= block.capacity() { return repacked }
+    repacked = @move_and_guard(move_all: true)
+    if refusals.find(@block, @pinned, repacked).is_empty() {
+      if repacked.used_size() <= @block.capacity() { return repacked }
       smallest_found = min(smallest_found, repacked.used_size())
     }
   }
 
-  reasons = refusals.find(block, pinned, mended)
+  reasons = refusals.find(@block, @pinned, mended)
   if not reasons.is_empty() { fail Blocked { reasons } }
-  if smallest_found > block.capacity() { fail NoRoom { smallest_found } }
+  if smallest_found > @block.capacity() { fail NoRoom { smallest_found } }
   mended
+}
+
+// The result may run past the end of the block, or give a frozen writer a counter.
+fn Planner.move_and_guard(self, move_all: Bool) -> Layout {
+  require @block.has_valid_ids()
+  claim guards.are_added(@block, result)
+
+  nesting.settle(@block, @pinned, gathered => {
+    var (proposal, room) = moves.apply(@block, gathered, @obstacles, move_all)
+    guards.add(edit proposal, edit room, @share)
+    proposal
+  })
 }
 
 fn find_obstacles(block: Layout, pinned: Pins) -> Obstacles {
@@ -104,24 +114,4 @@ fn find_obstacles(block: Layout, pinned: Pins) -> Obstacles {
   }
 
   Obstacles(block.reserved, tenants)
-}
-
-fn arrange(
-  block: Layout,
-  pinned: Pins,
-  obstacles: Obstacles,
-  share: Bool,
-  move_all: Bool,
-) -> Layout {
-  require block.has_valid_ids()
-  claim rules.keeps_layout(block, result)
-  claim rules.torn_values_are_guarded(block, result)
-  claim rules.new_counters_take_one_access(result, block.slots.size)
-  claim rules.new_counters_exempt_frozen_readers(result, block.slots.size)
-
-  nesting.settle(block, pinned, gathered => {
-    var (proposal, room) = moves.apply(block, gathered, obstacles, move_all)
-    guards.add(edit proposal, edit room, share)
-    proposal
-  })
 }

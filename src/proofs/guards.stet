@@ -1,6 +1,15 @@
 // The terms and lemmas behind the claims in guards.stet.
 part of guards
 
+// The proposal is the block with new offsets and with all the new counters that those call for.
+// Each of them takes one access, and exempts its frozen readers.
+pub spec fn are_added(block: Layout, proposal: Layout) -> Bool {
+  rules.keeps_layout(block, proposal)
+    and rules.torn_values_are_guarded(block, proposal)
+    and rules.new_counters_take_one_access(proposal, block.slots.size)
+    and rules.new_counters_exempt_frozen_readers(proposal, block.slots.size)
+}
+
 // It's no wider than its writer's writes, or the reads of anyone else who reads what it guards.
 spec fn fits_accesses(block: Layout, counter: NewCounter) -> Bool {
   Int(counter.writer) < block.participants.size
