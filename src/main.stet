@@ -29,7 +29,7 @@ const bad_input: u8 = 2
 const output_lost: u8 = 3
 
 fn complain(exit_code: u8, message: Str) -> u8 {
-  io.report(exit_code, "torn: {system.unquoted_line(message)}")
+  io.report(exit_code, system.unquoted_line("torn: {message}"))
 }
 
 // Every rule holds of an empty layout, so a verdict on one would only hide that the file was lost.
@@ -64,17 +64,8 @@ fn fix(text: Str, block: Layout, options: FixOptions) -> u8 {
       notice = "No layout with merged counters was found, so none are merged.\n"
       plan.propose(block, share: false) catch _ { fail first_refusal }
     }
-  } catch e {
-    match e {
-      plan.NoRoom(room) => _ = complain(
-        unsafe_layout,
-        "the smallest safe layout found takes {room.smallest_found} bytes, but the block has {block.capacity()}",
-      )
-      plan.Blocked(blocked) => for reason in blocked.reasons {
-        io.print_error("torn: {report.describe_reason(block, reason)}")
-      }
-    }
-
+  } catch refusal {
+    for line in report.describe_refusal(block, refusal) { _ = complain(unsafe_layout, line) }
     return unsafe_layout
   }
 
@@ -90,14 +81,13 @@ fn main() -> u8 {
     :check(named) | :fix(named, _) => named
   }
 
+  name = system.unquoted_line(file.text())
   bytes = io.reader_or_stdin(file.path()).read_all() catch e { return complain(bad_input, "{e}") }
-  text = bytes.utf8() else return complain(bad_input, "{file.text()}: the file isn't UTF-8")
-  block = syntax.parse(text) catch e {
-    return complain(bad_input, "{file.text()}:{e.line}: {e.message}")
-  }
+  text = bytes.utf8() else return complain(bad_input, "{name}: the file isn't UTF-8")
+  block = syntax.parse(text) catch e { return complain(bad_input, "{name}:{e.line}: {e.message}") }
 
   if block.slots.is_empty() {
-    return complain(bad_input, "{file.text()}: the file lists no fields")
+    return complain(bad_input, "{name}: the file lists no fields")
   }
 
   match command {

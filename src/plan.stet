@@ -9,22 +9,16 @@ import ./moves
 import ./nesting
 import ./obstacles { Obstacles }
 import ./pins { Pins }
-import ./refusals { Reason }
+import ./refusals { Refusal }
 import ./rules
 import ./space { Tenant }
-
-// The search isn't exhaustive, so a smaller layout may exist.
-pub data NoRoom { smallest_found: Int }
-
-// Something that can't be changed is in the way.
-pub data Blocked { reasons: List<Reason> }
 
 // What every layout that's tried for a block has in common.
 type Planner { block: read Layout, pinned: read Pins, obstacles: Obstacles, share: Bool }
 
 // Existing slots keep their ids, and any new counters follow them. With `share`, a writer's new
 // counters of one size are merged.
-pub fn propose(block: Layout, share: Bool = false) -> Layout fails NoRoom | Blocked {
+pub fn propose(block: Layout, share: Bool = false) -> Layout fails Refusal {
   require block.has_valid_ids()
   proved require rules.slots_are_apart(block)
   claim if succeeds { result.has_valid_ids() and rules.keeps_layout(block, result) }
@@ -42,8 +36,8 @@ pub fn propose(block: Layout, share: Bool = false) -> Layout fails NoRoom | Bloc
   claim if succeeds { rules.keeps_pins(block, result) }
   claim if succeeds { rules.suits_frozen_writers(block, result) }
   claim if succeeds { rules.suits_frozen_readers(block, result) }
-  claim if fails Blocked(e) {
-    not e.reasons.is_empty() and refusals.are_true(block, e.reasons)
+  claim if fails Refusal.blocked(reasons) {
+    not reasons.is_empty() and refusals.are_true(block, reasons)
   }
 
   claim if succeeds {
@@ -69,8 +63,8 @@ pub fn propose(block: Layout, share: Bool = false) -> Layout fails NoRoom | Bloc
 fn Planner.find_layout_that_fits(self) -> Layout {
   require @block.has_valid_ids()
   proved require rules.slots_are_apart(@block) and pins.are_of(@block, @pinned)
-  claim if fails Blocked(e) {
-    not e.reasons.is_empty() and refusals.are_true(@block, e.reasons)
+  claim if fails Refusal.blocked(reasons) {
+    not reasons.is_empty() and refusals.are_true(@block, reasons)
   }
 
   claim if succeeds { refusals.needs_no_frozen_counter(@block, result) }
@@ -90,8 +84,8 @@ fn Planner.find_layout_that_fits(self) -> Layout {
   }
 
   reasons = refusals.find(@block, @pinned, mended)
-  if not reasons.is_empty() { fail Blocked { reasons } }
-  if smallest_found > @block.capacity() { fail NoRoom { smallest_found } }
+  if not reasons.is_empty() { fail Refusal.blocked(reasons) }
+  if smallest_found > @block.capacity() { fail Refusal.no_room(smallest_found) }
   mended
 }
 

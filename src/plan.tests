@@ -52,9 +52,9 @@ test "a proposal fits a tight block, or names a size that's enough" {
   for seed in 1000..1500 {
     var block = samples.draw(seed).block
     block.block_size = block.used_size()
-    proposal = propose(block) catch NoRoom(e) {
-      expect e.smallest_found > block.capacity()
-      block.block_size = e.smallest_found
+    proposal = propose(block) catch :no_room(enough) {
+      expect enough > block.capacity()
+      block.block_size = enough
       expect_sound(block, propose(block))
       refused += 1
       continue
@@ -72,7 +72,7 @@ test "a proposal is sound around pins, reservations and frozen controllers" {
   var changed = 0
   for seed in 0..10_000 {
     block = samples.draw_constrained(seed).block
-    proposal = propose(block) catch Blocked(_) { continue }
+    proposal = propose(block) catch :blocked(_) { continue }
 
     // Few layouts with a frozen controller can be mended, so the later seeds only look for those.
     is_rare = proposal != block and block.participants.any(who => who.is_frozen)
@@ -90,11 +90,11 @@ test "a proposal fits a tight block around them too, or names a size that's enou
     var block = samples.draw_constrained(seed).block
     size = block.used_size()
     block.reserved.retain(bytes => bytes.end <= size)
-    roomy = propose(block) catch Blocked(_) { continue }
+    roomy = propose(block) catch :blocked(_) { continue }
     block.block_size = size
-    proposal = propose(block) catch NoRoom(e) {
-      expect e.smallest_found > block.capacity()
-      block.block_size = e.smallest_found
+    proposal = propose(block) catch :no_room(enough) {
+      expect enough > block.capacity()
+      block.block_size = enough
       expect_sound(block, propose(block))
       refused += 1
       continue
@@ -110,7 +110,7 @@ test "a proposal fits a tight block around them too, or names a size that's enou
 test "a slot moves if a pinned one drives it out, and not for the sake of a pinned value" {
   for seed in 0..3000 {
     block = samples.draw_constrained(seed).block
-    proposal = propose(block) catch Blocked(_) { continue }
+    proposal = propose(block) catch :blocked(_) { continue }
     for id: SlotId, slot in block.slots {
       has_moved = proposal.slots[id] != slot
       var is_contested = false
@@ -155,7 +155,7 @@ test "a slot only moves if it or its group could be torn, or has a rival that st
       samples.draw_constrained(seed).block
     }
 
-    proposal = propose(block) catch Blocked(_) { continue }
+    proposal = propose(block) catch :blocked(_) { continue }
     torn =
       block.values.filter(value => hazards.can_tear(block, value)).flat_map(value => value.fields)
     stayed = block.slots.filter(slot => proposal.slots.has(slot))
@@ -326,7 +326,7 @@ test "everything moves if the gaps are too small" {
   expect places("block 8\n" + two + lines) == ["x byte 0", "y byte 1", "z byte 4"]
   expect places(
     "block 4\n" + two + lines.replace("at 4", "at 1").replace("at 5", "at 2")
-  ) fails NoRoom { smallest_found: 8 }
+  ) fails :no_room(8)
 }
 
 test "a wide group gets a guard even if its only readers each write half of it" {
@@ -357,7 +357,7 @@ test "packing anew goes around reserved bytes, which don't count toward a size" 
     """
 
   expect places("block 8\n" + two + lines) == ["x byte 1", "y byte 2", "z byte 4"]
-  expect places("block 8\nreserve at 2 size 2\n" + two + lines) fails NoRoom { smallest_found: 12 }
+  expect places("block 8\nreserve at 2 size 2\n" + two + lines) fails :no_room(12)
   expect propose(syntax.parse(two + lines + "reserve at 100 size 4")).used_size() == 12
 }
 
@@ -468,7 +468,7 @@ test "a frozen writer isn't said to need a counter just because packing anew sca
     """
 
   expect places("block 20\n" + shared_group + lines)[..2] == ["trip byte 12", "flow byte 13"]
-  expect places("block 16\n" + shared_group + lines) fails NoRoom { smallest_found: 20 }
+  expect places("block 16\n" + shared_group + lines) fails :no_room(20)
 
   // It would fit if the relay could keep one.
   thawed = shared_group.replace("freeze relay", "pin trip")
@@ -482,7 +482,7 @@ test "packing anew is accepted if it does without the counter that a frozen writ
     field mode at 5 size 1 writer scada readers scada
     """
 
-  expect places(shared_group + lines) fails Blocked { .. }
+  expect places(shared_group + lines) fails :blocked(_)
   expect places("block 8\n" + shared_group + lines) == ["trip byte 0", "flow byte 1", "mode byte 4"]
 }
 
@@ -542,7 +542,7 @@ test "packing anew shares counters too" {
     """
 
   expect shared_counters(lines) == ["a_seq bytes 12-15: x y"]
-  expect places(lines) fails NoRoom { smallest_found: 20 }
+  expect places(lines) fails :no_room(20)
 }
 
 test "nothing is packed anew if the first layout fits once it's merged, even for a frozen writer" {
@@ -556,7 +556,7 @@ test "nothing is packed anew if the first layout fits once it's merged, even for
     """
 
   expect places(shared_group + lines)[..2] == ["trip byte 0", "flow byte 1"]
-  expect shared_counters(shared_group + lines) fails Blocked { reasons: [:cannot_keep(_, _)] }
+  expect shared_counters(shared_group + lines) fails :blocked([:cannot_keep(_, _)])
 }
 
 test "sharing gives the layout that merging by hand does, and the model finds no hazard in it" {
@@ -572,7 +572,7 @@ test "sharing gives the layout that merging by hand does, and the model finds no
     // Few layouts with a frozen controller can be mended, so the later seeds only look for those.
     has_frozen = block.participants.any(who => who.is_frozen)
     if seed >= 5000 and not has_frozen { continue }
-    separate = propose(block) catch Blocked(_) { continue }
+    separate = propose(block) catch :blocked(_) { continue }
     proposal = propose(block, share: true)
     expect (seed, proposal) == (seed, model.with_shared_counters(block, separate))
     if proposal == separate { continue }
@@ -591,9 +591,9 @@ test "a proposal with shared counters fits a tight block, or names a size that's
     var block = samples.draw(seed).block
     if propose(block, share: true) == propose(block) { continue }
     block.block_size = block.used_size()
-    proposal = propose(block, share: true) catch NoRoom(e) {
-      expect e.smallest_found > block.capacity()
-      block.block_size = e.smallest_found
+    proposal = propose(block, share: true) catch :no_room(enough) {
+      expect enough > block.capacity()
+      block.block_size = enough
       expect_sound(block, propose(block, share: true))
       refused += 1
       continue

@@ -1,9 +1,14 @@
-// Finds the reasons why pins or frozen controllers rule a proposal out.
+// Says why `fix` may refuse, and finds the reasons why pins or frozen controllers rule a proposal
+// out.
 import ./examples
 import ./hazards
 import ./layout { Layout, ParticipantId, SlotId, ValueId }
 import ./pins { Pins }
 import ./rules
+
+pub type Refusal =
+  | blocked(reasons: List<Reason>)  // Something that can't be changed is in the way.
+  | no_room(smallest_found: Int)    // The search isn't exhaustive, so a smaller layout may exist.
 
 pub type Reason =
   | undoes_pinned(beside: SlotId, victim: SlotId)  // as `beside`'s writer changes it

@@ -6,7 +6,7 @@ import ./samples
 import ./syntax
 
 fn reasons_for(block: Layout, share: Bool = false) -> List<Reason> {
-  _ = plan.propose(block, share) catch plan.Blocked(e) { return e.reasons }
+  _ = plan.propose(block, share) catch :blocked(reasons) { return reasons }
   []
 }
 

@@ -3,7 +3,7 @@ import unicode
 import ./counters { Counter }
 import ./examples
 import ./layout { Layout, SlotId }
-import ./refusals { Reason }
+import ./refusals { Reason, Refusal }
 import ./replay { Byte, Hazard, LostUpdate, Step, TornRead }
 import ./rules
 
@@ -104,7 +104,20 @@ fn in_words(names: [Text]) -> Text {
   if last == 0 { names[0] } else { "{names[..last].join(", ")} and {names[last]}" }
 }
 
-pub fn describe_reason(block: Layout, reason: Reason) -> Text {
+// Returns a line for each thing that's in the way.
+pub fn describe_refusal(block: Layout, refusal: Refusal) -> List<Text> {
+  proved require block.has_valid_ids()
+  proved require if refusal is :blocked(reasons) { refusals.are_true(block, reasons) }
+
+  match refusal {
+    :blocked(reasons) => reasons.map(reason => describe_reason(block, reason))
+    :no_room(size) => [
+      "the smallest safe layout found takes {size} bytes, but the block has {block.capacity()}",
+    ]
+  }
+}
+
+fn describe_reason(block: Layout, reason: Reason) -> Text {
   proved require block.has_valid_ids() and refusals.is_true(block, reason)
 
   match reason {

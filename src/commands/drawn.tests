@@ -111,9 +111,9 @@ test "pins, reservations and freezes change nothing for check, and stay in the f
       expect run_command("check -", input: text)
         == run_command("check -", input: samples.draw(seed).text)
       mended = run_command("fix -", input: text)
-      proposal = plan.propose(block) catch plan.Blocked(e) {
+      proposal = plan.propose(block) catch :blocked(reasons) {
         expect (mended.exit_code, mended.stdout, mended.stderr.lines().size)
-          == (1, "", e.reasons.size)
+          == (1, "", reasons.size)
         continue
       }
 

@@ -119,6 +119,15 @@ test "fix refuses a frozen writer's wide value, even if it has no hazard" with s
   })
 }
 
+// The log would escape the brace, if the name were the start of what it's given.
+test "a reason gives a name as it's written, even if it looks like JSON" with scenarios {
+  input = "participant relay width 1\nfreeze relay\n" + `field {"t"} at 0 size 2 writer relay`
+  stderr = `torn: {"t"} needs a counter that frozen relay can't keep` + "\n"
+  with_tool(() => {
+    expect run_command("fix -", input: input) == CommandResult { exit_code: 1, stderr }
+  })
+}
+
 test "fix refuses a read that's torn for a frozen reader" with scenarios {
   input = """
     participant governor width 4
