@@ -57,21 +57,13 @@ fn fix(text: Str, block: Layout, options: FixOptions) -> u8 {
   // No option makes it refuse a file that it would mend without.
   claim if succeeds and result != 0 { plan.propose(block, false) failed }
 
-  var notice = ""
-  proposal = {
-    plan.propose(block, options.share) catch first_refusal {
-      if not options.share { fail first_refusal }
-      notice = "No layout with merged counters was found, so none are merged.\n"
-      plan.propose(block, share: false) catch _ { fail first_refusal }
-    }
-  } catch refusal {
+  answer = plan.answer(block, options.share) catch refusal {
     for line in report.describe_refusal(block, refusal) { _ = complain(unsafe_layout, line) }
     return unsafe_layout
   }
 
-  io.with_stdout(add => add(rewrite.apply(text, block, proposal)))
-  summary = report.describe_changes(block, proposal) + report.describe_split_counters(proposal)
-  io.print_error(notice + summary.trim_end())
+  io.with_stdout(add => add(rewrite.apply(text, block, answer.proposal)))
+  io.print_error(report.describe_answer(block, answer).trim_end())
   0
 }
 

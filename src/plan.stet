@@ -13,8 +13,26 @@ import ./refusals { Refusal }
 import ./rules
 import ./space { Tenant }
 
+// `is_fallback` means that the counters were to be merged, and no such layout was found.
+pub data Answer { proposal: Layout, is_fallback: Bool = false }
+
 // What every layout that's tried for a block has in common.
 type Planner { block: read Layout, pinned: read Pins, obstacles: Obstacles, share: Bool }
+
+// Gives what `fix` prints. If `share` leads to a refusal, it tries again without, and that first
+// refusal only stands if there's no layout either way.
+pub fn answer(block: Layout, share: Bool) -> Answer fails Refusal {
+  require block.has_valid_ids()
+  proved require rules.slots_are_apart(block)
+
+  proposal = propose(block, share) catch refusal {
+    if not share { fail refusal }
+    unmerged = propose(block, share: false) catch _ { fail refusal }
+    return Answer { proposal: unmerged, is_fallback: true }
+  }
+
+  Answer { proposal }
+}
 
 // Existing slots keep their ids, and any new counters follow them. With `share`, a writer's new
 // counters of one size are merged.

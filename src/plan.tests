@@ -545,6 +545,7 @@ test "packing anew shares counters too" {
   expect places(lines) fails :no_room(20)
 }
 
+// No user gets this refusal. `answer` then tries without merging, and that layout is packed anew.
 test "nothing is packed anew if the first layout fits once it's merged, even for a frozen writer" {
   lines = """
     block 12
@@ -557,6 +558,8 @@ test "nothing is packed anew if the first layout fits once it's merged, even for
 
   expect places(shared_group + lines)[..2] == ["trip byte 0", "flow byte 1"]
   expect shared_counters(shared_group + lines) fails :blocked([:cannot_keep(_, _)])
+  block = syntax.parse(shared_group + lines)
+  expect answer(block, share: true) == Answer { proposal: propose(block), is_fallback: true }
 }
 
 test "sharing gives the layout that merging by hand does, and the model finds no hazard in it" {

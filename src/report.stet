@@ -3,6 +3,7 @@ import unicode
 import ./counters { Counter }
 import ./examples
 import ./layout { Layout, SlotId }
+import ./plan { Answer }
 import ./refusals { Reason, Refusal }
 import ./replay { Byte, Hazard, LostUpdate, Step, TornRead }
 import ./rules
@@ -56,8 +57,15 @@ pub fn verdict(block: Layout, hazards: [Hazard]) -> Text {
     + counters.measure(block).map(counter => describe_limit(block, counter)).join("")
 }
 
+// Returns all that `fix` says of a layout that it prints.
+pub fn describe_answer(block: Layout, answer: Answer) -> Text {
+  summary = describe_changes(block, answer.proposal) + describe_split_counters(answer.proposal)
+  if not answer.is_fallback { return summary }
+  "No layout with merged counters was found, so none are merged.\n" + summary
+}
+
 // Warns of each counter that may not last as long as its size suggests.
-pub fn describe_split_counters(block: Layout) -> Text {
+fn describe_split_counters(block: Layout) -> Text {
   split = counters.measure(block).filter(counter => not counter.is_in_one_piece(block))
   split.map(counter => describe_limit(block, counter)).join("")
 }
@@ -75,7 +83,7 @@ fn limit(size: Int) -> Text {
   (1 << (8 * size - 1)).with_commas()
 }
 
-pub fn describe_changes(block: Layout, proposal: Layout) -> Text {
+fn describe_changes(block: Layout, proposal: Layout) -> Text {
   var text = ""
   for at, slot in block.slots {
     bytes = proposal.slots[at].bytes
