@@ -132,6 +132,7 @@ fn unguarded_parts(block: Layout, value: Value, checked: [SlotId]) -> Map<Partic
 }
 
 // `usual` has the unguarded parts for a reader that checks all of the value's counters, as most do.
+// Listing the counters for each of those readers would slow `check` by a tenth.
 fn find_tear(
   block: Layout,
   value: Value,
@@ -142,16 +143,13 @@ fn find_tear(
   proved require covers_unguarded(block, value, value.counters, usual)
   claim if result is none { rules.is_read_whole(block, value, reader) }
 
-  if value.counters.all(id => not block.slots[id].exempt.has(reader)) {
-    proof one_access_is_whole(block, value, value.counters, usual, reader)
-    return find_split(block, usual, reader)
+  parts = if value.counters.all(id => block.checks(reader, id)) {
+    usual
+  } else {
+    unguarded_parts(block, value, block.checked_counters(value, reader))
   }
 
-  checked = block.checked_counters(value, reader)
-  parts = unguarded_parts(block, value, checked)
-
-  // The same reasoning holds for an exempt reader, with just the counters that it checks.
-  proof one_access_is_whole(block, value, checked, parts, reader)
+  proof one_access_is_whole(block, value, block.checked_counters(value, reader), parts, reader)
   find_split(block, parts, reader)
 }
 

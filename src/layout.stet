@@ -96,9 +96,13 @@ pub fn Layout.is_guarded(self, value: Value, writer: ParticipantId) -> Bool {
   value.counters.any(id => @slots[id].writer == writer)
 }
 
+pub fn Layout.checks(self, reader: ParticipantId, counter: SlotId) -> Bool {
+  not @slots[counter].exempt.has(reader)
+}
+
 // Returns the counters that this reader checks when it reads the value.
 pub fn Layout.checked_counters(self, value: Value, reader: ParticipantId) -> List<SlotId> {
-  value.counters.filter(id => not @slots[id].exempt.has(reader))
+  value.counters.filter(id => @checks(reader, id))
 }
 
 // Names the values that each slot guards: the groups and then the lone fields, in the file's order.
