@@ -96,6 +96,9 @@ pub fn Layout.is_guarded(self, value: Value, writer: ParticipantId) -> Bool {
   value.counters.any(id => @slots[id].writer == writer)
 }
 
+// Whether a slot of a proposal for this layout is a counter that `fix` added. Those come last.
+pub fn Layout.is_new_counter(self, id: SlotId) -> Bool { Int(id) >= @slots.size }
+
 pub fn Layout.checks(self, reader: ParticipantId, counter: SlotId) -> Bool {
   not @slots[counter].exempt.has(reader)
 }

@@ -121,7 +121,7 @@ fn unkept_counters(block: Layout, proposal: Layout) -> List<Reason> {
       invariant (reasons.size == before) == has_no_frozen_counter(block, proposal, ids[..count])
 
       writer = proposal.slots[id].writer
-      if Int(id) >= block.slots.size and block.participants[writer].is_frozen {
+      if block.is_new_counter(id) and block.participants[writer].is_frozen {
         reasons.push(:cannot_keep(at, writer))
       }
     }

@@ -91,8 +91,10 @@ fn describe_changes(block: Layout, proposal: Layout) -> Text {
   }
 
   guarded = proposal.guarded_names()
+  var has_new_counters = false
   for id: SlotId, counter in proposal.slots {
-    if Int(id) < block.slots.size { continue }
+    if not block.is_new_counter(id) { continue }
+    has_new_counters = true
     updates = limit(counter.bytes.size())
     text.add(
       "Guard {in_words(guarded[id])} with {counter.name} at {counter.bytes}, which repeats after {updates} updates.\n"
@@ -100,7 +102,7 @@ fn describe_changes(block: Layout, proposal: Layout) -> Text {
   }
 
   if text.is_empty() { return "Nothing needs to change.\n" }
-  if proposal.slots.size > block.slots.size { text.add(protocol(proposal)) }
+  if has_new_counters { text.add(protocol(proposal)) }
   text + "The new layout takes {proposal.used_size().with_noun("byte")}.\n"
 }
 

@@ -63,7 +63,7 @@ fn new_lines(block: Layout, proposal: Layout) -> List<Text> {
   var lines = List<Text>()
   var unchecked = SideTable<ParticipantId, List<Text>>.filled(proposal.participants, [])
   for id: SlotId, counter in proposal.slots {
-    if Int(id) < block.slots.size { continue }
+    if not block.is_new_counter(id) { continue }
     lines.push(counter_line(proposal, counter, guarded[id]))
     for reader in counter.exempt { unchecked[reader].push(counter.name) }
   }
