@@ -77,15 +77,20 @@ fn split_statements(text: Str) -> List<Statement> {
 
     words = line.cut('#').0.words().list()
     keyword = words.first() else continue
-    kind = Kind.from_name(keyword) else fail Mistake {
-      line: at + 1,
-      message: "expected block, participant, field, group, counter, pin, reserve, freeze or exempt, but found {keyword}",
-    }
+    kind = Kind.from_name(keyword)
+      else fail Mistake { line: at + 1, message: "expected {keywords()}, but found {keyword}" }
 
     statements.push(Statement { line: at + 1, kind, words })
   }
 
   statements
+}
+
+// Lists the words that can begin a statement, as a sentence does.
+fn keywords() -> Text {
+  names = Kind.all.map(kind => kind.name)
+  last = names.size - 1
+  "{names[..last].join(", ")} or {names[last]}"
 }
 
 fn is_line_break(c: Char) -> Bool { c is '\n'..='\r' | '\u{85}' | '\u{2028}' | '\u{2029}' }
