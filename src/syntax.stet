@@ -22,7 +22,7 @@ type Statement { line: Int, kind: Kind, words: List<Str> }
 
 type Field { slot: SlotId, readers: List<ParticipantId>, is_in_group: Bool = false }
 
-type Reader {
+type Parser {
   layout: Layout = Layout {},
   participants: Map<Text, ParticipantId> = Map(),
   fields: Map<Text, Field> = Map(),
@@ -39,18 +39,18 @@ pub fn parse(text: Str) -> Layout {
   }
 
   statements = split_statements(text)
-  var reader = Reader {}
+  var parser = Parser {}
   for kind in Kind.all {
     for statement in statements {
-      if statement.kind == kind { reader.add(statement) }
+      if statement.kind == kind { parser.add(statement) }
     }
 
-    if kind == :group { reader.add_ungrouped_fields() }
+    if kind == :group { parser.add_ungrouped_fields() }
   }
 
-  reader.refuse_overlaps()
-  reader.refuse_slots_on_reserved_bytes()
-  take reader.layout
+  parser.refuse_overlaps()
+  parser.refuse_slots_on_reserved_bytes()
+  take parser.layout
 }
 
 // Whether the text is a valid file, and is read as exactly this layout.
@@ -123,7 +123,7 @@ fn Statement.width(self, word: Str) -> Width {
   Width.of(@number(word, 1)) else fail @mistake("a width has to be a power of two, unlike {word}")
 }
 
-fn Reader.add(edit self, statement: Statement) {
+fn Parser.add(edit self, statement: Statement) {
   match statement.kind {
     :block => @add_block(statement)
     :participant => @add_participant(statement)
@@ -137,13 +137,13 @@ fn Reader.add(edit self, statement: Statement) {
   }
 }
 
-fn Reader.add_block(edit self, statement: Statement) {
+fn Parser.add_block(edit self, statement: Statement) {
   [_, size] = statement.words else fail statement.malformed()
   if @layout.block_size is not none { fail statement.mistake("the block already has a size") }
   @layout.block_size = statement.number(size, 1)
 }
 
-fn Reader.add_participant(edit self, statement: Statement) {
+fn Parser.add_participant(edit self, statement: Statement) {
   (read_width, write_width) = match statement.words {
     [_, _, "width", both] => (statement.width(both), statement.width(both))
     [_, _, "read", reads, "write", writes] => (statement.width(reads), statement.width(writes))
@@ -164,7 +164,7 @@ fn Reader.add_participant(edit self, statement: Statement) {
   @participants[name] = ParticipantId.at(@layout.participants, @layout.participants.size - 1)
 }
 
-fn Reader.add_field(edit self, statement: Statement) {
+fn Parser.add_field(edit self, statement: Statement) {
   slot = @add_slot(statement)
   readers = match statement.words[8..] {
     [] => @participants.values()
@@ -175,7 +175,7 @@ fn Reader.add_field(edit self, statement: Statement) {
   @fields[statement.words[1]] = Field { slot, readers }
 }
 
-fn Reader.add_group(edit self, statement: Statement) {
+fn Parser.add_group(edit self, statement: Statement) {
   [_, word, "fields", _, ..] = statement.words else fail statement.malformed()
   name = @declare(statement, word)
   var fields = Set<SlotId>(), readers = Set<ParticipantId>()
@@ -191,7 +191,7 @@ fn Reader.add_group(edit self, statement: Statement) {
   @layout.values.push(Value { name, fields: fields.keys(), readers: readers.keys().sorted() })
 }
 
-fn Reader.add_ungrouped_fields(edit self) {
+fn Parser.add_ungrouped_fields(edit self) {
   for name, field in @fields {
     if field.is_in_group { continue }
     readers = Set.of(field.readers).keys().sorted()
@@ -200,7 +200,7 @@ fn Reader.add_ungrouped_fields(edit self) {
   }
 }
 
-fn Reader.add_counter(edit self, statement: Statement) {
+fn Parser.add_counter(edit self, statement: Statement) {
   counter = @add_slot(statement)
   ["guards", _, ..] = statement.words[8..] else fail statement.malformed()
   @counters[statement.words[1]] = counter
@@ -222,7 +222,7 @@ fn Reader.add_counter(edit self, statement: Statement) {
   }
 }
 
-fn Reader.add_pins(edit self, statement: Statement) {
+fn Parser.add_pins(edit self, statement: Statement) {
   [_, _, ..] = statement.words else fail statement.malformed()
   for name in statement.words[1..] {
     if (@fields.get(name)?.slot else @counters.get(name)) is some(id) {
@@ -237,13 +237,13 @@ fn Reader.add_pins(edit self, statement: Statement) {
   }
 }
 
-fn Reader.add_reservation(edit self, statement: Statement) {
+fn Parser.add_reservation(edit self, statement: Statement) {
   [_, "at", offset, "size", size] = statement.words else fail statement.malformed()
   @layout.reserved.push(@bytes(statement, "the reservation", offset, size))
   @reserved_on.push(statement.line)
 }
 
-fn Reader.freeze(edit self, statement: Statement) {
+fn Parser.freeze(edit self, statement: Statement) {
   [_, _, ..] = statement.words else fail statement.malformed()
   for name in statement.words[1..] {
     id = @participant(statement, name)
@@ -251,7 +251,7 @@ fn Reader.freeze(edit self, statement: Statement) {
   }
 }
 
-fn Reader.add_exemptions(edit self, statement: Statement) {
+fn Parser.add_exemptions(edit self, statement: Statement) {
   [_, who, "from", _, ..] = statement.words else fail statement.malformed()
   id = @participant(statement, who)
   if not @layout.participants[id].is_frozen { fail statement.mistake("{who} isn't frozen") }
@@ -262,7 +262,7 @@ fn Reader.add_exemptions(edit self, statement: Statement) {
 }
 
 // Reads the eight words that begin both a field and a counter.
-fn Reader.add_slot(edit self, statement: Statement) -> SlotId {
+fn Parser.add_slot(edit self, statement: Statement) -> SlotId {
   [_, word, "at", offset, "size", size, "writer", writer, ..] =
     statement.words else fail statement.malformed()
 
@@ -272,7 +272,7 @@ fn Reader.add_slot(edit self, statement: Statement) -> SlotId {
   SlotId.at(@layout.slots, @layout.slots.size - 1)
 }
 
-fn Reader.bytes(self, statement: Statement, name: Str, offset: Str, size: Str) -> Span {
+fn Parser.bytes(self, statement: Statement, name: Str, offset: Str, size: Str) -> Span {
   start = statement.number(offset, 0)
   bytes = Span { start, end: start + statement.number(size, 1) }
   if bytes.end > @layout.capacity() {
@@ -282,18 +282,18 @@ fn Reader.bytes(self, statement: Statement, name: Str, offset: Str, size: Str) -
   bytes
 }
 
-fn Reader.declare(edit self, statement: Statement, word: Str) -> Text {
+fn Parser.declare(edit self, statement: Statement, word: Str) -> Text {
   name = statement.name(word)
   if @lines.get(name) is some(line) { fail statement.mistake("{name} is also on line {line}") }
   @lines[name] = statement.line
   name
 }
 
-fn Reader.participant(self, statement: Statement, name: Str) -> ParticipantId {
+fn Parser.participant(self, statement: Statement, name: Str) -> ParticipantId {
   @participants.get(name) else fail statement.mistake("there's no participant {name}")
 }
 
-fn Reader.refuse_overlaps(self) {
+fn Parser.refuse_overlaps(self) {
   claim if succeeds { rules.slots_are_apart(@layout) }
 
   ids = @layout.slots_by_offset()
@@ -312,7 +312,7 @@ fn Reader.refuse_overlaps(self) {
   }
 }
 
-fn Reader.refuse_slots_on_reserved_bytes(self) {
+fn Parser.refuse_slots_on_reserved_bytes(self) {
   proved require rules.slots_are_apart(@layout)
   claim if succeeds { rules.reserved_bytes_are_empty(@layout) }
 
