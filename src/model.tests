@@ -58,6 +58,15 @@ pub fn is_pinned(block: Layout, id: SlotId) -> Bool {
   false
 }
 
+pub fn pinned_slots(block: Layout) -> List<Slot> {
+  var pinned = List<Slot>()
+  for id: SlotId, slot in block.slots {
+    if is_pinned(block, id) { pinned.push(slot) }
+  }
+
+  pinned
+}
+
 // Whether `own`'s writer can undo another's update to `other`, as it changes `own`.
 pub fn undoes(block: Layout, own: Slot, other: Slot) -> Bool {
   own.writer != other.writer

@@ -46,22 +46,26 @@ test "the model finds no hazard in a proposal, which keeps every field and needs
   }
 }
 
+// Shrinks the block to the bytes that it uses, and returns whether a proposal fits. If none does,
+// one has to fit the size that the refusal names.
+fn fits_when_tight(take block: Layout, share: Bool = false) -> Bool {
+  block.block_size = block.used_size()
+  proposal = propose(block, share) catch :no_room(enough) {
+    expect enough > block.capacity()
+    block.block_size = enough
+    expect_sound(block, propose(block, share))
+    return false
+  }
+
+  expect_sound(block, proposal)
+  true
+}
+
 test "a proposal fits a tight block, or names a size that's enough" {
   set_time_limit(120s)
   var fitted = 0, refused = 0
   for seed in 1000..1500 {
-    var block = samples.draw(seed).block
-    block.block_size = block.used_size()
-    proposal = propose(block) catch :no_room(enough) {
-      expect enough > block.capacity()
-      block.block_size = enough
-      expect_sound(block, propose(block))
-      refused += 1
-      continue
-    }
-
-    expect_sound(block, proposal)
-    fitted += 1
+    if fits_when_tight(samples.draw(seed).block) { fitted += 1 } else { refused += 1 }
   }
 
   expect fitted > 50 and refused > 50
@@ -91,44 +95,36 @@ test "a proposal fits a tight block around them too, or names a size that's enou
     size = block.used_size()
     block.reserved.retain(bytes => bytes.end <= size)
     roomy = propose(block) catch :blocked(_) { continue }
-    block.block_size = size
-    proposal = propose(block) catch :no_room(enough) {
-      expect enough > block.capacity()
-      block.block_size = enough
-      expect_sound(block, propose(block))
+    if not fits_when_tight(block) {
       refused += 1
-      continue
+    } else if roomy.used_size() > size {
+      repacked += 1
     }
-
-    expect_sound(block, proposal)
-    if roomy.used_size() > block.capacity() { repacked += 1 }
   }
 
   expect repacked > 50 and refused > 50
+}
+
+fn has_rival(block: Layout, slot: Slot, others: [Slot]) -> Bool {
+  others.any(other => model.undoes(block, slot, other) or model.undoes(block, other, slot))
 }
 
 test "a slot moves if a pinned one drives it out, and not for the sake of a pinned value" {
   for seed in 0..3000 {
     block = samples.draw_constrained(seed).block
     proposal = propose(block) catch :blocked(_) { continue }
+    pinned = model.pinned_slots(block)
     for id: SlotId, slot in block.slots {
       has_moved = proposal.slots[id] != slot
-      var is_contested = false
-      for other_id: SlotId, other in block.slots {
-        if not model.undoes(block, slot, other) and not model.undoes(block, other, slot) {
-          continue
-        }
-
-        is_contested = true
-        if model.is_pinned(block, other_id) { expect (seed, has_moved) == (seed, true) }
-      }
-
+      if has_rival(block, slot, pinned) { expect (seed, has_moved) == (seed, true) }
       is_anchored = block.values.all(
         value => not value.fields.has(id)
           or value.fields.any(field => model.is_pinned(block, field))
       )
 
-      if is_anchored and not is_contested { expect (seed, has_moved) == (seed, false) }
+      if is_anchored and not has_rival(block, slot, block.slots) {
+        expect (seed, has_moved) == (seed, false)
+      }
     }
   }
 }
@@ -172,10 +168,6 @@ test "a slot only moves if it or its group could be torn, or has a rival that st
   }
 
   expect outlasted_rivals > 5000
-}
-
-fn has_rival(block: Layout, slot: Slot, others: [Slot]) -> Bool {
-  others.any(other => model.undoes(block, slot, other) or model.undoes(block, other, slot))
 }
 
 test "a counter that moves is in one piece if it can be, even when everything is packed anew" {
@@ -591,19 +583,9 @@ test "a proposal with shared counters fits a tight block, or names a size that's
   set_time_limit(120s)
   var fitted = 0, refused = 0
   for seed in 5000..7000 {
-    var block = samples.draw(seed).block
+    block = samples.draw(seed).block
     if propose(block, share: true) == propose(block) { continue }
-    block.block_size = block.used_size()
-    proposal = propose(block, share: true) catch :no_room(enough) {
-      expect enough > block.capacity()
-      block.block_size = enough
-      expect_sound(block, propose(block, share: true))
-      refused += 1
-      continue
-    }
-
-    expect_sound(block, proposal)
-    fitted += 1
+    if fits_when_tight(block, share: true) { fitted += 1 } else { refused += 1 }
   }
 
   expect fitted > 50 and refused > 50

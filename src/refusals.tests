@@ -1,4 +1,3 @@
-import ./layout { Slot }
 import ./model
 import ./plan
 import ./rules
@@ -12,11 +11,8 @@ fn reasons_for(block: Layout, share: Bool = false) -> List<Reason> {
 
 // Gives each pinned victim and each writer that can undo it, with that writer's lowest pinned slot.
 fn expected_losses(block: Layout) -> List<(Text, Text)> {
-  var pinned = List<Slot>(), found = Map<(Text, ParticipantId), Text>()
-  for id: SlotId, slot in block.slots {
-    if model.is_pinned(block, id) { pinned.push(slot) }
-  }
-
+  pinned = model.pinned_slots(block)
+  var found = Map<(Text, ParticipantId), Text>()
   for own in pinned.sorted_by(slot => slot.bytes.start) {
     for victim in pinned.filter(victim => model.undoes(block, own, victim)) {
       _ = found.get_or_insert((victim.name, own.writer), own.name)
