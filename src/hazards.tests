@@ -25,7 +25,8 @@ test "reports each update that the model can lose, once, and no other" {
   expect total > 500  // The samples are crowded enough to test something.
 }
 
-fn reported_tears(block: Layout) -> List<(Text, Text)> {
+// Names each value and its reader, in the order that they're reported.
+pub fn reported_tears(block: Layout) -> List<(Text, Text)> {
   var tears = List<(Text, Text)>()
   for hazard in find(block) {
     if hazard.harm is :torn_read(torn) {
@@ -33,7 +34,7 @@ fn reported_tears(block: Layout) -> List<(Text, Text)> {
     }
   }
 
-  tears.sorted()
+  tears
 }
 
 test "reports each read that the model can tear, once, and no other" {
@@ -41,7 +42,7 @@ test "reports each read that the model can tear, once, and no other" {
   var total = 0
   for seed in 0..10_000 {
     block = samples.draw(seed).block
-    expected = model.torn_reads(block).keys().sorted()
+    expected = model.torn_reads(block).keys()
     expect (seed, reported_tears(block)) == (seed, expected)
     total += expected.size
   }
@@ -55,7 +56,7 @@ test "an exempt reader's torn reads are the model's, and are shown as if it had 
   for seed in 0..10_000 {
     (block, plain) = (samples.draw_exempted(seed).block, samples.draw_constrained(seed).block)
     if block == plain { continue }
-    expect (seed, reported_tears(block)) == (seed, model.torn_reads(block).keys().sorted())
+    expect (seed, reported_tears(block)) == (seed, model.torn_reads(block).keys())
     expect (seed, reported_losses(block)) == (seed, reported_losses(plain))
     for hazard in find(block) {
       :torn_read(torn) = hazard.harm else continue

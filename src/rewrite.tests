@@ -38,14 +38,10 @@ test "after any field of a printed file is edited, each torn read of a frozen co
     proposal = plan.propose(sample.block, share: seed % 2 == 0) catch _ { continue }
     if proposal.slots.size == sample.block.slots.size { continue }
     printed = apply(sample.text, sample.block, proposal)
-    for field in sample.block.slots.filter(slot => slot.name.starts_with("f")) {
+    for id: SlotId, field in sample.block.slots {
+      if samples.is_counter(sample.block, id) { continue }
       edited = syntax.parse(with_field_at(printed, field.name, 1024 - seed % 3, 1 + seed % 5))
-      var found = List<(Text, Text)>()
-      for hazard in hazards.find(edited) {
-        :torn_read(torn) = hazard.harm else continue
-        reader = edited.participants[torn.reader]
-        if reader.is_frozen { found.push((edited.values[torn.value].name, reader.name)) }
-      }
+      found = hazards.reported_tears(edited).filter(((_, reader)) => frozen.has(reader))
 
       // A frozen controller uses the counters that it did before fix ran, whatever the file says.
       real = Layout { ..edited, values: sample.block.values }

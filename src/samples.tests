@@ -74,8 +74,8 @@ pub fn draw_exempted(seed: Int) -> Sample {
   var rng = random.new(seed + 2_000_000), block = copy sample.block, statements = ""
   for id: ParticipantId, who in sample.block.participants {
     var names = List<Text>()
-    for edit slot in block.slots {
-      if not who.is_frozen or not slot.name.starts_with("c") or rng.chance(0.4) { continue }
+    for at: SlotId, edit slot in block.slots {
+      if not who.is_frozen or not is_counter(sample.block, at) or rng.chance(0.4) { continue }
       slot.exempt.push(id)
       names.push(slot.name)
     }
@@ -89,6 +89,11 @@ pub fn draw_exempted(seed: Int) -> Sample {
     block,
     text: if rng.chance(0.5) { statements + sample.text } else { "{sample.text}\n{statements}" },
   }
+}
+
+// Every counter guards some value, and any other slot is a field.
+pub fn is_counter(block: Layout, id: SlotId) -> Bool {
+  block.values.any(value => value.counters.has(id))
 }
 
 // Has a group `outer` that one access could reach, and up to three inside it. Up to two more groups
