@@ -10,7 +10,11 @@ fn mistake_in(rest: Str) -> Text {
 }
 
 test "reads each kind of statement, in any order" {
-  block = parse("""
+  text = """
+    exempt b from n
+    freeze b
+    reserve at 20 size 4
+    pin y
     counter n at 0x10 size 2 writer a guards pair z  # before what it names
     group pair fields y x
 
@@ -20,8 +24,10 @@ test "reads each kind of statement, in any order" {
     participant a width 4
     participant b read 2 write 1
     block 32
-    """)
+    """
 
+  expect Set.of(split_statements(text).map(statement => statement.kind)).size == Kind.all.size
+  block = parse(text)
   expect block.block_size == 32
   expect block.participants.map(p => (Int(p.read_width), Int(p.write_width))) == [(4, 4), (2, 1)]
   expect block.slots.map(slot => "{slot.name} {slot.bytes}")
@@ -31,6 +37,11 @@ test "reads each kind of statement, in any order" {
   for value in block.values {
     expect value.readers.map(id => Int(id)) == [0, 1] and value.counters.map(id => Int(id)) == [3]
   }
+
+  expect block.slots.map(slot => slot.has_pin) == [false, true, false, false]
+  expect block.reserved.map(bytes => "{bytes}") == ["bytes 20-23"]
+  expect block.participants.map(who => who.is_frozen) == [false, true]
+  expect block.slots.map(slot => slot.exempt) == [[], [], [], [ParticipantId(1)]]
 }
 
 test "reads each drawn file as the layout that it was written from" {
