@@ -14,6 +14,13 @@ mend() {
   "$PROGRAM" check "$1.shared" > /dev/null
 }
 
+# Expects `fix` with these arguments to print no layout, and saves what it says in the file reasons.
+refuse() {
+  code=0
+  "$PROGRAM" fix "$@" > layout 2> reasons || code=$?
+  [ "$code" = 1 ] && [ ! -s layout ] || { echo "$*: expected a refusal, but got $code"; exit 1; }
+}
+
 # Prints 100,000 packed fields, with $1 participants, $2 sizes and $3 fields in each group.
 packed() {
   awk -v participants="$1" -v sizes="$2" -v members="$3" 'BEGIN {
@@ -80,17 +87,14 @@ awk 'BEGIN {
   for (f = 0; f < 100000; f++) printf "field f%d at %d size 4 writer a\n", f, 4 * f
 }' > frozen
 
-code=0
-"$PROGRAM" fix frozen > layout 2> reasons || code=$?
-[ "$code" = 1 ] && [ ! -s layout ] || { echo "frozen: expected a refusal, but got $code"; exit 1; }
 for ending in "a can't keep" "b can't check"; do
   awk -v ending="$ending" '/^field/ { print "torn: " $2 " needs a counter that frozen " ending }' frozen
-done | cmp - reasons
+done > expected
 
-code=0
-"$PROGRAM" fix --share frozen > layout 2> shared-reasons || code=$?
-[ "$code" = 1 ] && [ ! -s layout ] || { echo "frozen: expected a refusal, but got $code"; exit 1; }
-cmp reasons shared-reasons
+refuse frozen
+cmp expected reasons
+refuse --share frozen
+cmp expected reasons
 
 # Once they can be reprogrammed, one counter guards all of those fields.
 grep -v '^freeze' frozen > thawed
@@ -116,9 +120,7 @@ awk 'BEGIN {
 
 tail -n 1 exempted.fixed | cmp - exemption
 sed 's/^field f7 at 28 size 4/field f7 at 800000 size 8/' exempted.fixed > widened
-code=0
-"$PROGRAM" fix widened > layout 2> reasons || code=$?
-[ "$code" = 1 ] && [ ! -s layout ] || { echo "widened: expected a refusal, but got $code"; exit 1; }
+refuse widened
 echo "torn: f7 needs a counter that frozen meter can't check" | cmp - reasons
 
 # Each of 25,000 groups has two inside it. Only those with a pin get a counter.
