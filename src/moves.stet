@@ -14,9 +14,6 @@ type Contenders { unopposed: List<Size> = [], waiting: List<Size> = [] }
 // A bundle that waits for another, which comes before its slot at `offset` in one unit.
 type Rival { bundle: Size, offset: Int }
 
-// Says of each bundle whether it stays, and has the slots of those that do by their offsets.
-type Staying { bundles: List<Bool>, tenants: SortedMap<Int, Tenant> = SortedMap() }
-
 // Returns the block with its new offsets, and the room that's left in it.
 pub fn apply(
   block: Layout,
@@ -30,7 +27,7 @@ pub fn apply(
   contenders = if move_all { Contenders {} } else { find_contenders(block, gathered, obstacles) }
   staying = choose_staying(block, gathered, contenders)
   var moved = copy block, room = Space(obstacles)
-  for tenant in staying.tenants.values() {
+  for tenant in tenants_of(block, gathered, staying).sorted_by(tenant => tenant.bytes.start) {
     if not room.keep(tenant) { panic("the slots that stay share no unit") }
   }
 
@@ -85,10 +82,11 @@ fn may_stay(block: Layout, bundle: Bundle, obstacles: Obstacles) -> Bool {
     )
 }
 
-// Lists the rivals of the unopposed bundles, then the rivals of those, and so on. So each comes
-// after the one that it waits for.
+// The rivals of the unopposed bundles have to move. This lists their rivals, then the rivals of
+// those, and so on, so each comes after the one that it waits for.
 fn line_up(unopposed: [Size], rivals_of: [List<Rival>]) -> List<Size> {
-  var line = List<Size>(), round = unopposed.flat_map(at => rivals_of[at])
+  beaten = unopposed.flat_map(at => rivals_of[at])
+  var line = List<Size>(), round = beaten.flat_map(rival => rivals_of[rival.bundle])
   while not round.is_empty() {
     round.sort_by(rival => rival.offset)
     for rival in round { line.push(rival.bundle) }
@@ -98,35 +96,41 @@ fn line_up(unopposed: [Size], rivals_of: [List<Rival>]) -> List<Size> {
   line
 }
 
-// A contender stays unless one that's already staying is in its way.
-fn choose_staying(block: Layout, gathered: [Bundle], contenders: Contenders) -> Staying {
-  var staying = Staying { bundles: List.filled(gathered.size, false) }
-  for at in contenders.unopposed { staying.add(block, gathered, at) }
+// Lists the contenders that stay. One that waits does, unless another that stays is in its way.
+fn choose_staying(block: Layout, gathered: [Bundle], contenders: Contenders) -> List<Size> {
+  if contenders.waiting.is_empty() { return contenders.unopposed }
+  var staying = copy contenders.unopposed, by_offset = SortedMap<Int, Tenant>()
+  for tenant in tenants_of(block, gathered, staying) {
+    _ = by_offset.put(tenant.bytes.start, tenant)
+  }
+
   for at in contenders.waiting {
-    if staying.has_room_for(block, gathered[at]) { staying.add(block, gathered, at) }
+    tenants = tenants_of(block, gathered, [at])
+    if not tenants.all(tenant => space.fits_among(by_offset, tenant)) { continue }
+    staying.push(at)
+    for tenant in tenants { _ = by_offset.put(tenant.bytes.start, tenant) }
   }
 
   staying
 }
 
-fn Staying.has_room_for(self, block: Layout, bundle: Bundle) -> Bool {
-  bundle.members.all(
-    member => space.fits_among(@tenants, space.tenant_of(block, block.slots[member.slot]))
-  )
-}
-
-fn Staying.add(edit self, block: Layout, gathered: [Bundle], at: Size) {
-  @bundles[at] = true
-  for member in gathered[at].members {
-    tenant = space.tenant_of(block, block.slots[member.slot])
-    _ = @tenants.put(tenant.bytes.start, tenant)
+fn tenants_of(block: Layout, gathered: [Bundle], chosen: [Size]) -> List<Tenant> {
+  var tenants = List<Tenant>()
+  for at in chosen {
+    for member in gathered[at].members {
+      tenants.push(space.tenant_of(block, block.slots[member.slot]))
+    }
   }
+
+  tenants
 }
 
 // Lists the bundles that move. Each writer's go together, so that they fill its units, and wider
 // writers go first.
-fn placing_order(block: Layout, gathered: [Bundle], staying: Staying) -> List<Size> {
-  var moving = List.filled_by(gathered.size, at => Size(at)).filter(at => not staying.bundles[at])
+fn placing_order(block: Layout, gathered: [Bundle], staying: [Size]) -> List<Size> {
+  var stays = List.filled(gathered.size, false)
+  for at in staying { stays[at] = true }
+  var moving = List.filled_by(gathered.size, at => Size(at)).filter(at => not stays[at])
   moving.sort_by(at => {
     bundle = gathered[at]
     (-space.writer_of(block, bundle.writer).width, bundle.writer, -bundle.priority, -bundle.size)

@@ -48,9 +48,11 @@ pub fn Space.allocate(edit self, request: Request) -> Int {
   loop {
     start = max(least, first_free(@nodes[at].tenant, request.writer)).round_up(request.alignment)
     tenant = Tenant { writer: request.writer, bytes: Span { start, end: start + request.size } }
+
+    // This is the hottest loop, and calling `can_follow` here slows it by a quarter.
     if @nodes[at].next is some(next)
         and @nodes[next].tenant is some(after)
-        and not can_follow(tenant, after) {
+        and after.bytes.start < first_free(tenant, after.writer) {
       at = next
       continue
     }
